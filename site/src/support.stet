@@ -1,0 +1,90 @@
+// Which kites are joined to a branch, and by what chain.
+import ./knots { Knot }
+
+pub spec fn is_on_branch(knots: [Knot], kite: Size) -> Bool {
+  any knot in knots { knot.kite == kite and knot.hold is :branch(_) }
+}
+
+pub spec fn are_tied(knots: [Knot], one: Size, other: Size) -> Bool {
+  any knot in knots {
+    (knot.kite == one and knot.hold == :kite(other))
+      or (knot.kite == other and knot.hold == :kite(one))
+  }
+}
+
+// A chain is a row of kites. The first is tied to a branch, and each of the rest to the one before.
+pub spec fn is_chain_to(knots: [Knot], chain: [Size], kite: Size) -> Bool {
+  chain.size > 0
+    and is_on_branch(knots, chain[0])
+    and chain[chain.size - 1] == kite
+    and every at in 1..chain.size { are_tied(knots, chain[at - 1], chain[at]) }
+}
+
+pub spec fn is_supported(knots: [Knot], kite: Size) -> Bool {
+  any chain: List<Size> { is_chain_to(knots, chain, kite) }
+}
+
+// Finds a chain for each kite that has one.
+pub fn chains(knots: [Knot]) -> Map<Size, List<Size>> {
+  claim every kite, chain in result { is_chain_to(knots, chain, kite) }
+  claim every kite: Size { result.has(kite) == is_supported(knots, kite) }
+
+  var found = Map<Size, List<Size>>()
+  loop {
+    invariant every kite, chain in found { is_chain_to(knots, chain, kite) }
+
+    // Each round reaches one knot further from the branches, so the chains are the shortest.
+    reached = knots.filter_map(knot => reach(found, knot))
+    if reached.is_empty() { break }
+    for (kite, chain) in reached { found[kite] = chain }
+  }
+
+  proof none_is_missed(knots, found)
+  found
+}
+
+// The kite that `knot` adds to those that have been found, if any, and its chain.
+fn reach(found: Map<Size, List<Size>>, knot: Knot) -> (Size, List<Size>)? {
+  match knot.hold {
+    :branch(_) if not found.has(knot.kite) => (knot.kite, [knot.kite])
+    :kite(older) if not found.has(knot.kite) => (knot.kite, (try found.get(older)) + [knot.kite])
+    :kite(older) if not found.has(older) => (older, (try found.get(knot.kite)) + [older])
+    else => none
+  }
+}
+
+spec fn leads_nowhere_new(found: Map<Size, List<Size>>, knot: Knot) -> Bool {
+  match knot.hold {
+    :branch(_) => found.has(knot.kite)
+    :kite(older) => found.has(older) == found.has(knot.kite)
+  }
+}
+
+proof fn none_is_missed(knots: [Knot], found: Map<Size, List<Size>>) {
+  require every knot in knots { leads_nowhere_new(found, knot) }
+  claim every kite: Size {
+    if is_supported(knots, kite) { found.has(kite) }
+  }
+
+  prove every chain: List<Size> {
+    every kite: Size {
+      if is_chain_to(knots, chain, kite) { found.has(kite) }
+    }
+  } by {
+    chain_is_found(knots, found, chain, kite, chain.size - 1)
+  }
+}
+
+proof fn chain_is_found(
+  knots: [Knot],
+  found: Map<Size, List<Size>>,
+  chain: [Size],
+  kite: Size,
+  at: Int,
+) {
+  require every knot in knots { leads_nowhere_new(found, knot) }
+  require is_chain_to(knots, chain, kite) and 0 <= at < chain.size
+  claim found.has(chain[at])
+
+  if at > 0 { chain_is_found(knots, found, chain, kite, at - 1) }
+}
