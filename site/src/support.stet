@@ -1,6 +1,8 @@
 // Which kites are joined to a branch, and by what chain.
 import ./knots { Knot }
 
+part proofs/support
+
 pub spec fn is_on_branch(knots: [Knot], kite: Size) -> Bool {
   any knot in knots { knot.kite == kite and knot.hold is :branch(_) }
 }
@@ -20,8 +22,11 @@ pub spec fn is_chain_to(knots: [Knot], chain: [Size], kite: Size) -> Bool {
     and every at in 1..chain.size { are_tied(knots, chain[at - 1], chain[at]) }
 }
 
+// Unlike a List, this has no limit on its length.
+pub spec data Row { kites: [Size] }
+
 pub spec fn is_supported(knots: [Knot], kite: Size) -> Bool {
-  any chain: List<Size> { is_chain_to(knots, chain, kite) }
+  any row: Row { is_chain_to(knots, row.kites, kite) }
 }
 
 // Finds a chain for each kite that has one.
@@ -51,40 +56,4 @@ fn reach(found: Map<Size, List<Size>>, knot: Knot) -> (Size, List<Size>)? {
     :kite(older) if not found.has(older) => (older, (try found.get(knot.kite)) + [older])
     else => none
   }
-}
-
-spec fn leads_nowhere_new(found: Map<Size, List<Size>>, knot: Knot) -> Bool {
-  match knot.hold {
-    :branch(_) => found.has(knot.kite)
-    :kite(older) => found.has(older) == found.has(knot.kite)
-  }
-}
-
-proof fn none_is_missed(knots: [Knot], found: Map<Size, List<Size>>) {
-  require every knot in knots { leads_nowhere_new(found, knot) }
-  claim every kite: Size {
-    if is_supported(knots, kite) { found.has(kite) }
-  }
-
-  prove every chain: List<Size> {
-    every kite: Size {
-      if is_chain_to(knots, chain, kite) { found.has(kite) }
-    }
-  } by {
-    chain_is_found(knots, found, chain, kite, chain.size - 1)
-  }
-}
-
-proof fn chain_is_found(
-  knots: [Knot],
-  found: Map<Size, List<Size>>,
-  chain: [Size],
-  kite: Size,
-  at: Int,
-) {
-  require every knot in knots { leads_nowhere_new(found, knot) }
-  require is_chain_to(knots, chain, kite) and 0 <= at < chain.size
-  claim found.has(chain[at])
-
-  if at > 0 { chain_is_found(knots, found, chain, kite, at - 1) }
 }

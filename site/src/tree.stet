@@ -1,0 +1,223 @@
+// The tree, and the only two things that can happen to it: a kite is flown, or a new day is
+// visited.
+import json { Json }
+import time { DayNumber }
+import ./almanac
+import ./dictionary
+import ./knots { Branch, Hold, Knot, has_pair, knots_between, unfrayed }
+import ./support { is_supported }
+
+pub data Kite is Json {
+  word: Text,
+  flown_on: DayNumber,
+  // The day whose night took it.
+  lost_on: DayNumber? = none,
+}
+
+pub fn Kite.is_up(self) -> Bool { @lost_on is none }
+
+pub type Refusal =
+  | already_flown
+  | not_in_rack(letter: u8)
+  | too_short
+  | too_long
+  | unknown_word
+  | nothing_to_catch
+
+pub type Tree {
+  // The day of the latest visit.
+  pub readonly today: DayNumber,
+  // Every kite that was ever flown, oldest first.
+  pub readonly kites: List<Kite>,
+  // The knots that are still whole.
+  pub readonly knots: List<Knot>,
+  // The days whose wind has blown.
+  pub readonly blown: List<DayNumber>,
+}
+  // A kite stays exactly when some chain of unbroken knots joins it to a branch.
+  claim every number in 0..@kites.size { @kites[number].is_up() == is_supported(@knots, number) }
+  // Knots only join kites that are up, so one that has blown away can't come back.
+  claim every knot in @knots { are_ends_up(@kites, knot) }
+  // Each date allows one kite.
+  claim has_one_a_day(@kites)
+
+fn is_up(kites: [Kite], number: Size) -> Bool { number < kites.size and kites[number].is_up() }
+
+fn are_ends_up(kites: [Kite], knot: Knot) -> Bool {
+  match knot.hold {
+    :branch(_) => is_up(kites, knot.kite)
+    :kite(older) => is_up(kites, knot.kite) and is_up(kites, older)
+  }
+}
+
+fn has_one_a_day(kites: [Kite]) -> Bool {
+  every later in 0..kites.size {
+    every earlier in 0..later { kites[earlier].flown_on != kites[later].flown_on }
+  }
+}
+
+pub fn Tree.new(today: DayNumber) -> Tree { Tree { today, kites: [], knots: [], blown: [] } }
+
+// The number of the kite that was flown today.
+pub fn Tree.todays_kite(self) -> Size? { @kites.find_where(kite => kite.flown_on == @today) }
+
+pub fn Tree.word_on(self, hold: Hold) -> Text {
+  match hold {
+    :branch(branch) => branch.word
+    :kite(number) => @kites[number].word
+  }
+}
+
+// Whether the knot's pair is on a ribbon, or on the tail of a kite that's up.
+spec fn can_be_caught(kites: [Kite], knot: Knot) -> Bool {
+  match knot.hold {
+    :branch(branch) => has_pair(branch.word, knot.pair)
+    :kite(older) => is_up(kites, older) and has_pair(kites[older].word, knot.pair)
+  }
+}
+
+// The knots that the next kite would have, with `word` as its tail.
+pub fn Tree.knots_for(self, word: Str) -> List<Knot> {
+  claim every knot: Knot {
+    result.has(knot)
+      == (knot.kite == @kites.size and has_pair(word, knot.pair) and can_be_caught(@kites, knot))
+  }
+
+  var caught = List<Knot>()
+  for branch in Branch.all {
+    caught.append(knots_between(@kites.size, word, :branch(branch), branch.word))
+  }
+
+  for number, kite in @kites {
+    if kite.is_up() {
+      caught.append(knots_between(@kites.size, word, :kite(number), kite.word))
+    }
+  }
+
+  caught
+}
+
+// Why `word` can't be today's kite, or none if it can.
+pub fn Tree.refusal(self, word: Str) -> Refusal? {
+  if @todays_kite() is not none { return :already_flown }
+  if almanac.missing_letter(almanac.rack_on(@today), word) is some(letter) {
+    return :not_in_rack(letter)
+  }
+
+  if word.size < dictionary.shortest { return :too_short }
+  if word.size > dictionary.longest { return :too_long }
+  if not dictionary.has(word) { return :unknown_word }
+  if @knots_for(word).is_empty() { return :nothing_to_catch }
+  none
+}
+
+pub fn Tree.fly(edit self, word: Str) fails Refusal {
+  claim succeeds == ((old self).refusal(word) is none)
+  claim if succeeds {
+    dictionary.has(word) and almanac.missing_letter(almanac.rack_on(@today), word) is none
+  }
+
+  claim if fails { identical(self, old self) }
+  claim if succeeds {
+    @kites == old @kites + [Kite { word, flown_on: @today }]
+      and @knots == old @knots + (old self).knots_for(word)
+  }
+
+  claim @today == old @today and @blown == old @blown
+
+  if @refusal(word) is some(refusal) { fail refusal }
+  caught = @knots_for(word)
+  proof support.joining(@knots, caught, @kites.size)
+  @knots.append(caught)
+  @kites.push(Kite { word, flown_on: @today })
+}
+
+// Moves on to `day`. The only wind that blows is that of the last day that was visited, however
+// long ago that was. A clock that's put back brings no wind.
+pub fn Tree.visit(edit self, day: DayNumber) {
+  spec does_wind_blow = day > old @today and not (old @blown).has(old @today)
+  spec whole = unfrayed(old @knots, almanac.wind_on(old @today))
+  claim @today == day
+  claim if not does_wind_blow {
+    @kites == old @kites and @knots == old @knots and @blown == old @blown
+  }
+
+  claim if does_wind_blow {
+    @blown == old @blown + [old @today]
+      and every number in 0..@kites.size { @kites[number].is_up() == is_supported(whole, number) }
+      and every knot: Knot {
+        @knots.has(knot) == (whole.has(knot) and is_supported(whole, knot.kite))
+      }
+  }
+
+  // The album never loses or rewrites a kite.
+  claim @kites.size == (old @kites).size and every number in 0..@kites.size {
+    (was, now) = ((old @kites)[number], @kites[number])
+    now.word == was.word and now.flown_on == was.flown_on and (was.is_up() or now == was)
+  }
+
+  if day > @today and not @blown.has(@today) {
+    blow(edit @kites, edit @knots, @today)
+    @blown.push(@today)
+  }
+
+  @today = day
+}
+
+fn blow(edit kites: List<Kite>, edit knots: List<Knot>, night: DayNumber) {
+  claim every knot in knots { (old knots).has(knot) }
+
+  whole = unfrayed(knots, almanac.wind_on(night))
+  held = support.chains(whole)
+  for number in 0..kites.size {
+    if kites[number].is_up() and not held.has(number) { kites[number].lost_on = night }
+  }
+
+  proof support.more_knots_hold_more(whole, knots)
+  prove every knot in whole { support.passes_support(whole, knot) } by {
+    support.every_knot_passes_support(whole, knot)
+  }
+
+  knots = whole.filter(knot => held.has(knot.kite))
+  proof support.loose_knots_hold_nothing(whole, knots)
+}
+
+fn visited(tree: Tree, day: DayNumber) -> Tree {
+  var later = copy tree
+  later.visit(day)
+  later
+}
+
+// Coming back after any number of days finds the same kites and knots as coming back the next day.
+pub proof fn days_away_do_no_damage(tree: Tree, sooner: DayNumber, later: DayNumber) {
+  require tree.today < sooner <= later
+  claim visited(tree, later).kites == visited(tree, sooner).kites
+  claim visited(tree, later).knots == visited(tree, sooner).knots
+}
+
+pub proof fn opening_again_changes_nothing(tree: Tree, day: DayNumber) {
+  claim visited(visited(tree, day), day) == visited(tree, day)
+}
+
+data SavedTree is Json {
+  today: DayNumber,
+  kites: List<Kite>,
+  knots: List<Knot>,
+  blown: List<DayNumber>,
+}
+
+// Saved text may have been damaged, so it's only taken for a tree if it keeps the rules.
+pub Tree is StandIn {
+  fn stand_in(self) -> SavedTree {
+    SavedTree { today: @today, kites: @kites, knots: @knots, blown: @blown }
+  }
+
+  fn from_stand_in(take saved: SavedTree) -> Tree? {
+    SavedTree { today, kites, knots, blown } = take saved
+    held = support.chains(knots)
+    is_sound = has_one_a_day(kites)
+      and knots.all(knot => are_ends_up(kites, knot))
+      and every number in 0..kites.size { kites[number].is_up() == held.has(number) }
+    if is_sound { Tree { today, kites, knots, blown } } else { none }
+  }
+}
