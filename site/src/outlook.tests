@@ -1,0 +1,45 @@
+import ./samples { lone_mouse, march, mouse_and_self }
+
+test "the outlook counts each night's knots and kites" {
+  nights = Outlook(mouse_and_self()).nights
+  expect nights.filter_map(night => night.wind).utf8_lossy() == "MQZPAHBE"
+  expect nights.map(night => night.knots_frayed) == [1, 0, 0, 0, 0, 0, 0, 0]
+  expect nights[0].kites_lost == [0, 1]
+}
+
+test "a word can put off a kite's last night" {
+  expect Outlook(lone_mouse()).last_night_of(0) == 1
+  expect Outlook(lone_mouse(), "SELF").last_night_of(0) == 1
+  expect Outlook(lone_mouse(), "SEAL").last_night_of(0) == 5
+}
+
+test "a lifeline is offered only if one of today's words would really help" {
+  expect risks(lone_mouse()) == [Risk { kite: 0, night: 1, lifelines: pairs_of("SE") }]
+
+  // ELF and FUEL would catch on SELF, but reach no branch.
+  expect risks(mouse_and_self()).map(risk => risk.lifelines.size) == [0, 0]
+}
+
+test "a wind that has blown isn't forecast again" {
+  var tree = mouse_and_self()
+  tree.visit(march(5))
+  expect Outlook(tree).nights[..2].map(night => night.wind) == [none, 'M']
+}
+
+test "the strongest word saves a kite if it can" {
+  word = strongest_word(lone_mouse()) else panic("there is no word")
+  expect word.contains("SE") and Outlook(lone_mouse(), word).last_night_of(0) != 1
+}
+
+test "the forecast comes true" {
+  var tree = Tree(march(each(1, 30, 77, 200, 365)))
+  play_days(edit tree, 12)
+  for night in Outlook(tree).nights {
+    day = copy tree.today
+    tree.visit(day + 1)
+    expect night.kites_lost.all(kite => tree.kites[kite].lost_on == day)
+    expect night.kites_lost.size == tree.kites.count(kite => kite.lost_on == day)
+    expect night.kites_left == tree.kites.count(kite => kite.is_up())
+    expect night.knots_left == tree.knots.size
+  }
+}
