@@ -1,14 +1,19 @@
-import locale
-import ./layout
-import ./scenery { Scenery }
+import extra/zoomable { Zoomable }
+import ./keepsake
+import ./scene { Scene }
 
 view Page() {
-  var today = locale.local_date(Clock.now())?.day_number() else 0
-
-  <main>
-    <h1>"A Kite a Day"</h1>
-    <svg viewBox="0 0 {layout.width} {layout.height}" role="img" aria-label="The tree" width="860">
-      <Scenery day={@today} is_dusk={false}/>
-    </svg>
+  <main class="page light">
+    <header>
+      <h1><img src="/kite.svg" alt=""/>"A Kite a Day"</h1>
+    </header>
+    if keepsake.was_unreadable {
+      <p class="alert warning" role="alert">
+        "The tree that was saved in this browser couldn't be read, so this is a new one."
+      </p>
+    }
+    <div class="grove">
+      <div class="frame"><Zoomable label="Picture of the tree" most={4.0}><Scene/></Zoomable></div>
+    </div>
   </main>
 }

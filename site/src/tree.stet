@@ -199,7 +199,7 @@ pub proof fn opening_again_changes_nothing(tree: Tree, day: DayNumber) {
   claim visited(visited(tree, day), day) == visited(tree, day)
 }
 
-data SavedTree is Json {
+pub data SavedTree is Json {
   today: DayNumber,
   kites: List<Kite>,
   knots: List<Knot>,

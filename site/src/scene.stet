@@ -1,0 +1,54 @@
+// The picture of the tree and its kites.
+import ./dictionary
+import ./geometry { slack_path }
+import ./keepsake
+import ./kite_art { KiteArt, Ribbon, dye_on }
+import ./knots { Branch }
+import ./layout
+import ./picture { HungKite, Picture, Thread }
+import ./scenery { Scenery }
+
+live drawn = Picture(keepsake.current, "")
+live is_dusk = keepsake.current.todays_kite() is not none
+
+pub view Scene() {
+  <svg id="scene" viewBox="0 0 {layout.width} {layout.height}" role="group" aria-label="The tree">
+    <Scenery day={keepsake.current.today} is_dusk={@is_dusk}/>
+    <g fill="none" stroke-linecap="round">
+      for thread in @drawn.threads { <ThreadLine thread={thread}/> }
+    </g>
+    for branch in Branch.all { <Ribbon branch={branch}/> }
+    for hung in @drawn.kites { <HangingKite hung={hung}/> }
+    <g class="knots" fill="#ffd98a" stroke="#4d3826" stroke-width={@drawn.scale}>
+      for thread in @drawn.threads {
+        <circle cx={thread.from.x} cy={thread.from.y} r={3.4 * @drawn.scale}/>
+        <circle cx={thread.to.x} cy={thread.to.y} r={3.4 * @drawn.scale}/>
+      }
+    </g>
+  </svg>
+}
+
+view ThreadLine(thread: Thread) {
+  live dye = dye_on(thread.tied_on)
+
+  // The more threads there are, the fainter each is, so that the words can still be read.
+  <path
+    class="thread"
+    class.draft={thread.is_draft}
+    d={slack_path(thread.from, thread.to)}
+    stroke={if @is_dusk { @dye.light } else { @dye.dark }}
+    stroke-width={1.5 * @drawn.scale}
+    opacity={0.15 + 30.0 / (36.0 + F64(@drawn.threads.size))}
+  />
+}
+
+view HangingKite(hung: HungKite) {
+  <g class={if hung.is_draft { "draft" } else { "kite" }}>
+    <KiteArt
+      word={hung.kite.word}
+      room={if hung.is_draft { dictionary.longest } else { hung.kite.word.size }}
+      dye={dye_on(hung.kite.flown_on)}
+      perch={hung.perch}
+    />
+  </g>
+}

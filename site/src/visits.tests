@@ -1,0 +1,22 @@
+// Steps that the page tests share.
+import json
+import test_tabs { BrowserTab, css, open_blank_tab, open_tab, wait }
+import ./samples { march }
+import ./tree { Tree }
+
+// Opens the page on the tree's own day, with that tree saved.
+pub fn open_with(saved: Tree) -> BrowserTab {
+  tab = open_blank_tab()
+  wait(24h * (saved.today - march(1)))
+  tab.store(:local, "tree", json.encode(saved))
+  tab.visit("/")
+  tab
+}
+
+pub fn come_back(tab: BrowserTab, days: Int) -> BrowserTab {
+  tab.close()
+  wait(24h * days)
+  open_tab("/")
+}
+
+pub fn kites_drawn(tab: BrowserTab) -> List<Text> { tab.texts(css("#scene .kite text")) }
