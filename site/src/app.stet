@@ -1,9 +1,11 @@
 import extra/zoomable { Zoomable }
+import ./composer
+import ./desk { Desk }
 import ./keepsake
 import ./scene { Scene }
 
 view Page() {
-  <main class="page light">
+  <main class="page light" on.keydown={composer.hear_key(event)}>
     <header>
       <h1><img src="/kite.svg" alt=""/>"A Kite a Day"</h1>
     </header>
@@ -13,6 +15,7 @@ view Page() {
       </p>
     }
     <div class="grove">
+      <Desk/>
       <div class="frame"><Zoomable label="Picture of the tree" most={4.0}><Scene/></Zoomable></div>
     </div>
   </main>

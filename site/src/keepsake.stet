@@ -27,6 +27,12 @@ pub fn visit_today() {
   @store.change(saved => saved.visit(today))
 }
 
+// Does nothing if midnight has passed since the word was spelled.
+pub fn fly(word: Str) {
+  @calendar_day = read_calendar()
+  if not @is_out_of_date { @store.change(saved => saved.fly(word)) }
+}
+
 // A tab that the browser restores in the background isn't a visit until someone looks at it.
 task arrive {
   while not Window.is_visible() { await Window.wait_for(["visibilitychange"]) }

@@ -28,7 +28,7 @@ table Design | sail: Str                                 | trim: Str {
   carp       | "M0-12Q-42-38 0-66Q42-38 0-12L14 0H-14Z"  | "M-18-46Q0-36 18-46L20-34Q0-22-20-34Z"
 }
 
-pub view Sail(word: Str, dye: Dye) {
+view Sail(word: Str, dye: Dye) {
   live design = Design.all[word.bytes.sum(letter => Int(letter)) % Design.all.size]
 
   <path
@@ -41,6 +41,13 @@ pub view Sail(word: Str, dye: Dye) {
   />
   <path d={@design.trim} fill={dye.light}/>
   <path d="M0 0V-60M-19-39Q0-44 19-39" fill="none" stroke="#2d2438" opacity="0.35"/>
+}
+
+pub view KiteIcon(word: Str, day: Int, size: Int) {
+  <svg viewBox="-52 -64 76 76" width={size} height={size} aria-hidden="true">
+    <path d="M0 0q2 10 10 7t12 2" fill="none" stroke={dye_on(day).dark} stroke-width="2.5"/>
+    <g transform="rotate(-30)"><Sail word={word} dye={dye_on(day)}/></g>
+  </svg>
 }
 
 // `room` is how many letters long the tail is, which may be more than the word has yet.

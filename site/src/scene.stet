@@ -1,22 +1,23 @@
 // The picture of the tree and its kites.
 import ./dictionary
-import ./geometry { slack_path }
-import ./keepsake
+import ./geometry { Point, slack_path }
 import ./kite_art { KiteArt, Ribbon, dye_on }
 import ./knots { Branch }
 import ./layout
 import ./picture { HungKite, Picture, Thread }
+import ./play
 import ./scenery { Scenery }
 
-live drawn = Picture(keepsake.current, "")
-live is_dusk = keepsake.current.todays_kite() is not none
+live drawn = Picture(play.tree, play.word)
+live is_dusk = play.tree.todays_kite() is not none
 
 pub view Scene() {
   <svg id="scene" viewBox="0 0 {layout.width} {layout.height}" role="group" aria-label="The tree">
-    <Scenery day={keepsake.current.today} is_dusk={@is_dusk}/>
+    <Scenery day={play.tree.today} is_dusk={@is_dusk}/>
     <g fill="none" stroke-linecap="round">
       for thread in @drawn.threads { <ThreadLine thread={thread}/> }
     </g>
+    if @drawn.kites.last() is some(newest) and newest.is_draft { <Flyer kite={newest.perch.at}/> }
     for branch in Branch.all { <Ribbon branch={branch}/> }
     for hung in @drawn.kites { <HangingKite hung={hung}/> }
     <g class="knots" fill="#ffd98a" stroke="#4d3826" stroke-width={@drawn.scale}>
@@ -50,5 +51,16 @@ view HangingKite(hung: HungKite) {
       dye={dye_on(hung.kite.flown_on)}
       perch={hung.perch}
     />
+  </g>
+}
+
+// A child on the ground, who holds today's kite until it's flown.
+view Flyer(kite: Point) {
+  <g aria-hidden="true" fill="none" stroke="#3b3350" stroke-linecap="round">
+    <path d={slack_path(Point(158.0, 694.0), kite)} stroke-width="1.2" opacity="0.6"/>
+    <path d="M129 738l-4 20h5M140 738l5 19h5M138 710l20-16" stroke-width="4"/>
+    <path d="M129 704h11l8 36h-28Z" fill="#cf3f2b" stroke="none"/>
+    <circle cx="134" cy="693" r="9.5" fill="#3b3350"/>
+    <path d="M128 704h12q8 10 20 8" stroke="#ffd166" stroke-width="4.5"/>
   </g>
 }

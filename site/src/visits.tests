@@ -19,4 +19,11 @@ pub fn come_back(tab: BrowserTab, days: Int) -> BrowserTab {
   open_tab("/")
 }
 
+pub fn fly(tab: BrowserTab, word: Str) {
+  tab.type("Today’s word", word)
+  tab.click("Fly this kite")
+}
+
+pub fn text_of(tab: BrowserTab, selector: Str) -> Text { tab.texts(css(selector)).join("") }
+
 pub fn kites_drawn(tab: BrowserTab) -> List<Text> { tab.texts(css("#scene .kite text")) }

@@ -1,0 +1,16 @@
+.desk { grid-area: desk; display: grid; grid-template-columns: minmax(0, 1fr); gap: 0.9rem; outline: none; }
+
+h2 { font-size: 1.4rem; }
+
+.note {
+  display: flex;
+  align-items: center;
+  gap: 1rem;
+  padding: 1rem;
+  border: 1px solid var(--rule);
+  border-radius: 14px;
+  background: var(--card-paper);
+}
+
+.note p { flex: 1; }
+.note strong { display: block; font: 700 1.2rem var(--font-heading); }

@@ -1,0 +1,36 @@
+// The tree that's on show, and what the visitor is doing with it.
+import ./almanac
+import ./keepsake
+import ./outlook
+import ./spelling { Spelling }
+
+pub live tree = keepsake.current
+pub live rack = almanac.rack_on(@tree.today)
+pub live can_fly = @tree.todays_kite() is none and not keepsake.is_out_of_date
+
+pub var draft = Spelling()
+pub live word = @draft.word()
+pub live refusal = @tree.refusal(@word)
+
+// The day may also move on, or its kite be flown, in another tab.
+task start_afresh {
+  restart on @tree.today, @tree.kites.size
+
+  @draft = Spelling()
+}
+
+pub fn type_word(text: Str) { @draft = Spelling.typed(@rack, text) }
+
+pub fn toggle_tile(tile: Size) { @draft.toggle(@rack, tile) }
+
+// Gives away one more letter of the strongest word.
+pub fn hint() {
+  strongest = outlook.strongest_word(@tree) else return
+  known = if strongest.starts_with(@word) { @word.size } else { 0 }
+  type_word(strongest.first_bytes(known + 1))
+}
+
+pub fn fly() {
+  // The page already says why a word is refused.
+  keepsake.fly(@word) catch _ { return }
+}
