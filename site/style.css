@@ -20,6 +20,7 @@ body, .page { background: var(--paper); color: var(--ink); }
 
 .page > header { display: flex; flex-wrap: wrap; align-items: center; gap: 0.25rem 1.75rem; padding-block: 0.8rem; }
 
+h2, h3 { margin: 0; font-family: var(--font-heading); }
 h1 { display: flex; align-items: center; gap: 0.5rem; font-size: 1.75rem; font-style: italic; }
 h1 img { width: 2rem; }
 

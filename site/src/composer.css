@@ -44,6 +44,6 @@ input::placeholder { font: italic 400 1.1rem var(--font-heading); letter-spacing
 
 /* It keeps its height, so that the button below doesn't jump at each letter. */
 #verdict { min-height: 3lh; color: var(--faint-ink); }
-#verdict.good { color: var(--held); }
+#verdict b { color: var(--held); font-weight: 600; }
 
 .primary { width: 100%; height: 2.6rem; font-size: 1rem; }

@@ -19,11 +19,12 @@ pub view Composer() {
       on.input={play.type_word(value)}
     />
     <Rack key={play.tree.today}/>
-    <p id="verdict" role="status" class.good={play.refusal is none}>
+    <p id="verdict" role="status">
       if play.refusal is some(refusal) {
         {wording.explain(refusal, play.rack)}
       } else {
-        {wording.catches(play.tree, play.tree.knots_for(play.word))}
+        <b>{wording.catches(play.tree, play.tree.knots_for(play.word))}</b>
+        " {wording.prospects(play.tree, play.week)}"
       }
     </p>
     <button class="primary" disabled={play.refusal is not none}>"Fly this kite"</button>

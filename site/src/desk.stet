@@ -1,6 +1,7 @@
 // The column beside the picture, where the day's kite is made.
 import locale
 import ./composer { Composer }
+import ./forecast { Forecast }
 import ./keepsake
 import ./kite_art { KiteIcon }
 import ./play
@@ -26,6 +27,7 @@ pub view Desk() {
     } else {
       <Composer/>
     }
+    if not keepsake.is_out_of_date { <Forecast/> }
   </section>
 }
 

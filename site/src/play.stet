@@ -1,7 +1,7 @@
 // The tree that's on show, and what the visitor is doing with it.
 import ./almanac
 import ./keepsake
-import ./outlook
+import ./outlook { Outlook }
 import ./spelling { Spelling }
 
 pub live tree = keepsake.current
@@ -12,12 +12,21 @@ pub var draft = Spelling()
 pub live word = @draft.word()
 pub live refusal = @tree.refusal(@word)
 
+// The forecast counts the draft as soon as it could be flown.
+pub live week = Outlook(@tree, if @refusal is none { @word } else { "" })
+
+// The night of the forecast whose damage is marked in the picture, where 0 is tonight.
+pub var night_shown: Size = 0
+
 // The day may also move on, or its kite be flown, in another tab.
 task start_afresh {
   restart on @tree.today, @tree.kites.size
 
   @draft = Spelling()
+  @night_shown = 0
 }
+
+pub fn show_night(ahead: Size) { @night_shown = ahead }
 
 pub fn type_word(text: Str) { @draft = Spelling.typed(@rack, text) }
 

@@ -10,6 +10,9 @@ import ./scenery { Scenery }
 
 live drawn = Picture(play.tree, play.word)
 live is_dusk = play.tree.todays_kite() is not none
+live nights_shown = play.week.nights[..=play.night_shown].map(night => copy night)
+live winds_shown = @nights_shown.filter_map(night => night.wind)
+live doomed = @nights_shown.flat_map(night => night.kites_lost)
 
 pub view Scene() {
   <svg id="scene" viewBox="0 0 {layout.width} {layout.height}" role="group" aria-label="The tree">
@@ -36,6 +39,7 @@ view ThreadLine(thread: Thread) {
   <path
     class="thread"
     class.draft={thread.is_draft}
+    class.fraying={@winds_shown.any(letter => thread.knot.pair.has(letter))}
     d={slack_path(thread.from, thread.to)}
     stroke={if @is_dusk { @dye.light } else { @dye.dark }}
     stroke-width={1.5 * @drawn.scale}
@@ -44,13 +48,25 @@ view ThreadLine(thread: Thread) {
 }
 
 view HangingKite(hung: HungKite) {
-  <g class={if hung.is_draft { "draft" } else { "kite" }}>
+  <g class={if hung.is_draft { "draft" } else { "kite" }} class.doomed={@doomed.has(hung.number)}>
     <KiteArt
       word={hung.kite.word}
       room={if hung.is_draft { dictionary.longest } else { hung.kite.word.size }}
       dye={dye_on(hung.kite.flown_on)}
       perch={hung.perch}
     />
+    if @doomed.has(hung.number) {
+      <g transform="translate({hung.perch.at}) scale({hung.perch.scale}) translate(2 -30)">
+        <path
+          d="M0-13L13 10H-13Z"
+          fill="#ffd23f"
+          stroke="#4d3826"
+          stroke-width="1.5"
+          stroke-linejoin="round"
+        />
+        <path d="M0-5V2M0 6v.1" stroke="#33291f" stroke-width="2.6" stroke-linecap="round"/>
+      </g>
+    }
   </g>
 }
 

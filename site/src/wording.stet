@@ -4,6 +4,7 @@ import time { Date }
 import ./almanac
 import ./dictionary
 import ./knots { Hold, Knot }
+import ./outlook { Outlook }
 import ./tree { Refusal, Tree }
 
 const most_names = 4
@@ -36,4 +37,44 @@ pub fn catches(grown: Tree, caught: [Knot]) -> Text {
 
   holds = pairs.map((hold, shared) => "{grown.word_on(hold)} ({shared.join(", ")})")
   "Ties {caught.size.with_noun("knot", "knots")}, on {few(holds)}."
+}
+
+pub fn when(today: Int, ahead: Size) -> Text {
+  weekday = locale.date(date_of(today + ahead), :weekday)
+  match ahead {
+    0 => "tonight"
+    7 => "next {weekday}"
+    else => "on {weekday}"
+  }
+}
+
+pub fn fate(grown: Tree, week: Outlook, kite: Size) -> Text {
+  night = week.last_night_of(kite) else return "It will last the week."
+  "Without help, it blows away {when(grown.today, night)}."
+}
+
+// What flying the draft would do, where `week` is the outlook with it.
+pub fn prospects(grown: Tree, week: Outlook) -> Text {
+  var helped = List<Text>()
+  for ahead, night in Outlook(grown).nights {
+    for kite in night.kites_lost {
+      if week.last_night_of(kite) != ahead { helped.push(grown.kites[kite].word) }
+    }
+  }
+
+  own_fate = fate(grown, week, grown.kites.size)
+  if helped.is_empty() { own_fate } else { "Keeps {few(helped)} up longer. {own_fate}" }
+}
+
+pub fn night_ahead(grown: Tree, week: Outlook, ahead: Size, draft: Str) -> Text {
+  (night, time) = (week.nights[ahead], when(grown.today, ahead))
+  letter = night.wind else return "It will be calm {time}, since that wind has blown already."
+  if night.knots_frayed == 0 {
+    return "The wind {time} finds no {Char(letter)} in any knot."
+  }
+
+  frays =
+    "The wind {time} frays {night.knots_frayed.with_noun("knot", "knots")} with {Char(letter)}"
+  lost: List<Text> = night.kites_lost.map(kite => grown.kites.get(kite)?.word else draft)
+  if lost.is_empty() { "{frays}, but takes no kite." } else { "{frays}, and takes {few(lost)}." }
 }

@@ -1,0 +1,72 @@
+// The week's winds, and the kites that they'll take.
+import locale
+import ./kite_art { KiteIcon }
+import ./outlook { Night, Risk }
+import ./play
+import ./wording
+
+live risks = outlook.risks(play.tree)
+
+pub view Forecast() {
+  <section class="forecast" aria-labelledby="winds">
+    <h3 id="winds">"Each night’s wind frays one letter"</h3>
+    <div class="nights">
+      for ahead, night in play.week.nights key ahead { <NightButton ahead={ahead} night={night}/> }
+    </div>
+    <p id="night">{wording.night_ahead(play.tree, play.week, play.night_shown, play.word)}</p>
+  </section>
+  if not @risks.is_empty() {
+    <section aria-labelledby="loose">
+      <h3 id="loose">"Coming loose"</h3>
+      <ul class="risks">
+        for risk in @risks { <RiskRow risk={risk}/> }
+      </ul>
+    </section>
+  }
+}
+
+view NightButton(ahead: Size, night: Night) {
+  live letter = if night.wind is some(wind) { "{Char(wind)}" } else { "–" }
+
+  <button
+    class="plain night"
+    class.harmful={not night.kites_lost.is_empty()}
+    aria-label="The wind {wording.when(play.tree.today, ahead)}: {@letter}"
+    aria-pressed={play.night_shown == ahead}
+    on.click={play.show_night(ahead)}
+  >
+    <small>
+      if ahead == 0 {
+        "Tonight"
+      } else {
+        {locale.date(wording.date_of(play.tree.today + ahead), :short_weekday)}
+      }
+    </small>
+    <b>{@letter}</b>
+    if not night.kites_lost.is_empty() { <span class="toll">"−{night.kites_lost.size}"</span> }
+  </button>
+}
+
+view RiskRow(risk: Risk) {
+  // This is later than the risk's own night if the draft has caught the kite.
+  live last_night = play.week.last_night_of(risk.kite)
+
+  kite = play.tree.kites.get(risk.kite) else return
+
+  <li>
+    <KiteIcon word={kite.word} day={kite.flown_on} size={26}/>
+    <span class="fate">
+      <b>{kite.word}</b>
+      if @last_night is some(night) {
+        " goes {wording.when(play.tree.today, night)}"
+      } else {
+        " lasts the week"
+      }
+    </span>
+    if @last_night != risk.night {
+      <span class="lifeline caught">"caught!"</span>
+    } else if not risk.lifelines.is_empty() {
+      <span class="lifeline">"try {risk.lifelines.map(pair => pair.text()).join(", ")}"</span>
+    }
+  </li>
+}
