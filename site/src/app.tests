@@ -141,3 +141,30 @@ test "the date is the visitor's own" {
   tab.visit("/")
   expect text_of(tab, "#day") == "Sunday, February 28, 2027"
 }
+
+test "the morning shows the wind once, and says what it took" {
+  tab = come_back(open_with(mouse_and_self()), 1)
+  expect tab.texts(css(".leaving text")) == ["MOUSE", "SELF"]
+    and text_of(tab, ".gust text") == "MMMMMMMMM"
+  wait(5s)
+  expect tab.count(css(".gust, .leaving")) == 0
+  tab.reload()
+  expect tab.count(css(".gust, .leaving")) == 0
+  expect text_of(tab, "#news") == "Last night’s M wind took MOUSE and SELF."
+}
+
+test "a visit brings its night's wind even if no kite is flown" {
+  tab = come_back(come_back(open_with(lone_mouse()), 1), 9)
+  expect text_of(tab, "#news")
+    == "After your visit on Mar 6, the M wind took MOUSE. The air has been still since."
+}
+
+test "a tab that's loaded in the background is no visit until it's shown" {
+  tab = open_with(mouse_and_self())
+  tab.hide()
+  wait(24h)
+  tab.reload()
+  expect kites_drawn(tab) == ["MOUSE", "SELF"]
+  tab.show()
+  expect kites_drawn(tab) == []
+}

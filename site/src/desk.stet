@@ -16,7 +16,7 @@ pub view Desk() {
     if keepsake.is_out_of_date {
       <div class="note">
         <p>"The date has changed since you were last here."</p>
-        <button class="primary" on.click={keepsake.visit_today()}>"Begin the day"</button>
+        <button class="primary" on.click={play.visit_today()}>"Begin the day"</button>
       </div>
     } else if play.tree.todays_kite() is some(number) {
       kite = play.tree.kites[number]
@@ -25,6 +25,7 @@ pub view Desk() {
         <p><strong>"{kite.word} is in the tree."</strong>" Come back tomorrow for a new rack."</p>
       </div>
     } else {
+      if wording.morning_news(play.tree) is some(news) { <p id="news">{news}</p> }
       <Composer/>
     }
     if not keepsake.is_out_of_date { <Forecast/> }

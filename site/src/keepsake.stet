@@ -33,12 +33,6 @@ pub fn fly(word: Str) {
   if not @is_out_of_date { @store.change(saved => saved.fly(word)) }
 }
 
-// A tab that the browser restores in the background isn't a visit until someone looks at it.
-task arrive {
-  while not Window.is_visible() { await Window.wait_for(["visibilitychange"]) }
-  visit_today()
-}
-
 task check_calendar_regularly {
   loop {
     await sleep(30s)

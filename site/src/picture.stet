@@ -21,7 +21,10 @@ pub fn Picture.new(tree: Tree, draft: Str) -> Picture {
     whole.append(tree.knots_for(tail))
   }
 
-  numbers = List.filled_by(all.size, number => Size(number)).filter(number => all[number].is_up())
+  // The kites that last night took keep their places for the day, to be seen leaving them.
+  numbers = List
+    .filled_by(all.size, number => Size(number))
+    .filter(number => all[number].is_up() or tree.has_just_lost(all[number]))
   places = Layout(numbers)
   kites = numbers.map(number => HungKite {
     number,

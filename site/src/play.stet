@@ -43,3 +43,23 @@ pub fn fly() {
   // The page already says why a word is refused.
   keepsake.fly(@word) catch _ { return }
 }
+
+// A tab that the browser restores in the background isn't a visit until someone looks at it.
+task arrive {
+  while not Window.is_visible() { await Window.wait_for(["visibilitychange"]) }
+  visit_today()
+}
+
+pub fn visit_today() {
+  winds_before = keepsake.current.blown.size
+  keepsake.visit_today()
+  if keepsake.current.blown.size > winds_before { show_gust() }
+}
+
+pub live is_gusting = show_gust.running
+
+action show_gust() {
+  restart if running
+
+  await sleep(4s)
+}

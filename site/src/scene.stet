@@ -1,6 +1,8 @@
 // The picture of the tree and its kites.
+import ./almanac
 import ./dictionary
 import ./geometry { Point, slack_path }
+import ./gust { Gust }
 import ./kite_art { KiteArt, Ribbon, dye_on }
 import ./knots { Branch }
 import ./layout
@@ -22,13 +24,14 @@ pub view Scene() {
     </g>
     if @drawn.kites.last() is some(newest) and newest.is_draft { <Flyer kite={newest.perch.at}/> }
     for branch in Branch.all { <Ribbon branch={branch}/> }
-    for hung in @drawn.kites { <HangingKite hung={hung}/> }
+    for hung in @drawn.kites if hung.kite.is_up() { <HangingKite hung={hung}/> }
     <g class="knots" fill="#ffd98a" stroke="#4d3826" stroke-width={@drawn.scale}>
       for thread in @drawn.threads {
         <circle cx={thread.from.x} cy={thread.from.y} r={3.4 * @drawn.scale}/>
         <circle cx={thread.to.x} cy={thread.to.y} r={3.4 * @drawn.scale}/>
       }
     </g>
+    if play.is_gusting { <LastNight key={play.tree.today}/> }
   </svg>
 }
 
@@ -79,4 +82,24 @@ view Flyer(kite: Point) {
     <circle cx="134" cy="693" r="9.5" fill="#3b3350"/>
     <path d="M128 704h12q8 10 20 8" stroke="#ffd166" stroke-width="4.5"/>
   </g>
+}
+
+view LastNight() {
+  if play.tree.blown.last() is some(night) { <Gust letter={almanac.wind_on(night)}/> }
+  for hung in @drawn.kites if not hung.kite.is_up() {
+    kite = hung.kite
+    <g
+      class="leaving"
+      opacity="0"
+      aria-hidden="true"
+      style.animation-delay="{hung.number % 5 * 120}ms"
+    >
+      <KiteArt
+        word={kite.word}
+        room={kite.word.size}
+        dye={dye_on(kite.flown_on)}
+        perch={hung.perch}
+      />
+    </g>
+  }
 }

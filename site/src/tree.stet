@@ -61,6 +61,11 @@ pub fn Tree.new(today: DayNumber) -> Tree { Tree { today, kites: [], knots: [], 
 // The number of the kite that was flown today.
 pub fn Tree.todays_kite(self) -> Size? { @kites.find_where(kite => kite.flown_on == @today) }
 
+// Whether it was the latest wind that took the kite.
+pub fn Tree.has_just_lost(self, kite: Kite) -> Bool {
+  kite.lost_on is some(night) and @blown.last() == night
+}
+
 pub fn Tree.word_on(self, hold: Hold) -> Text {
   match hold {
     :branch(branch) => branch.word

@@ -78,3 +78,12 @@ pub fn night_ahead(grown: Tree, week: Outlook, ahead: Size, draft: Str) -> Text 
   lost: List<Text> = night.kites_lost.map(kite => grown.kites.get(kite)?.word else draft)
   if lost.is_empty() { "{frays}, but takes no kite." } else { "{frays}, and takes {few(lost)}." }
 }
+
+pub fn morning_news(grown: Tree) -> Text? {
+  night = try grown.blown.last()
+  lost = grown.kites.filter(kite => grown.has_just_lost(kite)).map(kite => kite.word)
+  toll: Text = if lost.is_empty() { "no kite" } else { few(lost) }
+  wind = "{Char(almanac.wind_on(night))} wind"
+  if night == grown.today - 1 { return "Last night’s {wind} took {toll}." }
+  "After your visit on {locale.date(date_of(night), :month_and_day)}, the {wind} took {toll}. The air has been still since."
+}
