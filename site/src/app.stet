@@ -1,22 +1,33 @@
 import extra/zoomable { Zoomable }
+import widgets/tabs
 import ./composer
 import ./desk { Desk }
 import ./keepsake
+import ./play
 import ./scene { Scene }
 
 view Page() {
   <main class="page light" on.keydown={composer.hear_key(event)}>
     <header>
       <h1><img src="/kite.svg" alt=""/>"A Kite a Day"</h1>
+      <tabs.Tabs
+        id="trees"
+        aria-label="Trees"
+        items={play.Mode.all}
+        selected={play.mode}
+        on.select={play.switch_to(value)}
+      >
+        view label(mode) { {mode.label} }
+      </tabs.Tabs>
     </header>
     if keepsake.was_unreadable {
       <p class="alert warning" role="alert">
         "The tree that was saved in this browser couldn't be read, so this is a new one."
       </p>
     }
-    <div class="grove">
+    <tabs.Panel id="trees" class="grove">
       <Desk/>
       <div class="frame"><Zoomable label="Picture of the tree" most={4.0}><Scene/></Zoomable></div>
-    </div>
+    </tabs.Panel>
   </main>
 }

@@ -1,19 +1,28 @@
 // The column beside the picture, where the day's kite is made.
+import icons { Icon }
 import locale
 import ./composer { Composer }
 import ./forecast { Forecast }
-import ./keepsake
 import ./kite_art { KiteIcon }
 import ./play
+import ./practice
 import ./wording
+
+live date = wording.date_of(play.tree.today)
+
+live title = match play.mode {
+  :own => locale.date(@date, :full)
+  :practice => "{locale.date(@date, :weekday)}, practice day {play.tree.blown.size + 1}"
+}
 
 pub view Desk() {
   <section class="desk" tabindex="-1" aria-labelledby="day">
     <hgroup>
-      <h2 id="day">{locale.date(wording.date_of(play.tree.today), :full)}</h2>
+      <h2 id="day">{@title}</h2>
       <Tally/>
     </hgroup>
-    if keepsake.is_out_of_date {
+    if play.mode == :practice { <PracticeButtons/> }
+    if play.is_out_of_date {
       <div class="note">
         <p>"The date has changed since you were last here."</p>
         <button class="primary" on.click={play.visit_today()}>"Begin the day"</button>
@@ -22,13 +31,19 @@ pub view Desk() {
       kite = play.tree.kites[number]
       <div class="note" role="status">
         <KiteIcon word={kite.word} day={kite.flown_on} size={64}/>
-        <p><strong>"{kite.word} is in the tree."</strong>" Come back tomorrow for a new rack."</p>
+        <p>
+          <strong>"{kite.word} is in the tree."</strong>
+          match play.mode {
+            :own => " Come back tomorrow for a new rack."
+            :practice => " Go on to the next day when you like."
+          }
+        </p>
       </div>
     } else {
       if wording.morning_news(play.tree) is some(news) { <p id="news">{news}</p> }
       <Composer/>
     }
-    if not keepsake.is_out_of_date { <Forecast/> }
+    if not play.is_out_of_date { <Forecast/> }
   </section>
 }
 
@@ -42,4 +57,12 @@ view Tally() {
       "{@kites.with_noun("kite", "kites")}, held by {play.tree.knots.size.with_noun("knot", "knots")}"
     }
   </p>
+}
+
+view PracticeButtons() {
+  <div class="practice">
+    <button on.click={play.pass_practice_night()}><Icon name={icons.wind}/>"Next day"</button>
+    <button on.click={practice.play_days(7)}><Icon name={icons.sprout}/>"Grow a week"</button>
+    <button on.click={practice.start_over()}><Icon name={icons.rotate_ccw}/>"Start over"</button>
+  </div>
 }

@@ -2,11 +2,19 @@
 import ./almanac
 import ./keepsake
 import ./outlook { Outlook }
+import ./practice
 import ./spelling { Spelling }
 
-pub live tree = keepsake.current
+pub table Mode | label: Str {
+  own          | "My tree"
+  practice     | "Practice"
+}
+
+pub var mode = Mode.own
+pub live tree = if @mode == :own { keepsake.current } else { practice.current }
+pub live is_out_of_date = @mode == :own and keepsake.is_out_of_date
 pub live rack = almanac.rack_on(@tree.today)
-pub live can_fly = @tree.todays_kite() is none and not keepsake.is_out_of_date
+pub live can_fly = @tree.todays_kite() is none and not @is_out_of_date
 
 pub var draft = Spelling()
 pub live word = @draft.word()
@@ -20,7 +28,7 @@ pub var night_shown: Size = 0
 
 // The day may also move on, or its kite be flown, in another tab.
 task start_afresh {
-  restart on @tree.today, @tree.kites.size
+  restart on @mode, @tree.today, @tree.kites.size
 
   @draft = Spelling()
   @night_shown = 0
@@ -41,7 +49,7 @@ pub fn hint() {
 
 pub fn fly() {
   // The page already says why a word is refused.
-  keepsake.fly(@word) catch _ { return }
+  (if @mode == :own { keepsake.fly(@word) } else { practice.fly(@word) }) catch _ { return }
 }
 
 // A tab that the browser restores in the background isn't a visit until someone looks at it.
@@ -54,6 +62,17 @@ pub fn visit_today() {
   winds_before = keepsake.current.blown.size
   keepsake.visit_today()
   if keepsake.current.blown.size > winds_before { show_gust() }
+}
+
+pub fn switch_to(chosen: Mode) {
+  if chosen == :practice { practice.plant_if_new() }
+  @mode = chosen
+  show_gust.stop()
+}
+
+pub fn pass_practice_night() {
+  practice.pass_night()
+  show_gust()
 }
 
 pub live is_gusting = show_gust.running

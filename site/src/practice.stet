@@ -1,0 +1,26 @@
+// A second tree, with the same rules and a calendar of its own.
+import storage
+import ./outlook
+import ./tree { Tree }
+
+// April 2, 2001. Practicing in the past gives away none of the racks that are still to come.
+const first_day = 11_414
+const head_start = 9
+
+live store = storage.slot("practice", Tree(first_day))
+
+pub live current = @store.value
+
+// The first practice tree has been growing for a while, so that there's something to save.
+pub fn plant_if_new() {
+  if @store.found is none { play_days(head_start) }
+}
+
+pub fn fly(word: Str) { @store.change(saved => saved.fly(word)) }
+
+pub fn pass_night() { @store.change(saved => saved.visit(saved.today + 1)) }
+
+pub fn play_days(days: Int) { @store.change(saved => outlook.play_days(edit saved, days)) }
+
+// The calendar goes on, so that each fresh start has new racks.
+pub fn start_over() { @store.set(Tree(@current.today + 1)) }

@@ -1,0 +1,43 @@
+import test_tabs { css, open_tab, wait }
+import ./samples { mouse_and_self }
+import ./visits { kites_drawn, open_with, text_of }
+
+with test_tabs
+
+test "the practice tree starts grown, and its days pass at will" {
+  tab = open_tab("/")
+  tab.click("Practice")
+  expect text_of(tab, "#day") == "Wednesday, practice day 10" and kites_drawn(tab).size > 5
+
+  for _ in 0..7 { tab.click("Hint") }
+  word = tab.value("Today’s word")
+  tab.click("Fly this kite")
+  expect kites_drawn(tab).last() == word and tab.count(css(".tile")) == 0
+
+  tab.click("Next day")
+  expect text_of(tab, "#day") == "Thursday, practice day 11" and tab.count(css(".tile")) == 9
+  tab.click("Grow a week")
+  tab.reload()
+  tab.click("Practice")
+  expect text_of(tab, "#day") == "Thursday, practice day 18"
+}
+
+test "starting over leaves the practice tree bare" {
+  tab = open_tab("/")
+  for button in ["Practice", "Start over", "My tree", "Practice"] { tab.click(button) }
+  expect text_of(tab, "#day") == "Thursday, practice day 1" and kites_drawn(tab) == []
+}
+
+test "practice leaves the visitor's own tree alone" {
+  tab = open_with(mouse_and_self())
+  saved = tab.stored(:local, "tree")
+  tab.type("Today’s word", "fail")
+  tab.click("Practice")
+  expect tab.value("Today’s word") == ""
+
+  // Midnight doesn't interrupt it.
+  wait(24h)
+  for button in ["Hint", "Next day", "Grow a week", "Start over", "My tree"] { tab.click(button) }
+  expect tab.stored(:local, "tree") == saved and kites_drawn(tab) == ["MOUSE", "SELF"]
+  expect not tab.is_visible("Next day")
+}
