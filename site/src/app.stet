@@ -3,11 +3,15 @@ import widgets/tabs
 import ./composer
 import ./desk { Desk }
 import ./keepsake
+import ./kite_card { KiteCard }
 import ./play
 import ./scene { Scene }
 
 view Page() {
-  <main class="page light" on.keydown={composer.hear_key(event)}>
+  <main
+    class="page light"
+    on.keydown={if event.key == "Escape" { play.choose(none) } else { composer.hear_key(event) }}
+  >
     <header>
       <h1><img src="/kite.svg" alt=""/>"A Kite a Day"</h1>
       <tabs.Tabs
@@ -27,7 +31,10 @@ view Page() {
     }
     <tabs.Panel id="trees" class="grove">
       <Desk/>
-      <div class="frame"><Zoomable label="Picture of the tree" most={4.0}><Scene/></Zoomable></div>
+      <div class="frame">
+        <Zoomable label="Picture of the tree" most={4.0}><Scene/></Zoomable>
+        if play.chosen_kite is some(number) { <KiteCard number={number}/> }
+      </div>
     </tabs.Panel>
   </main>
 }

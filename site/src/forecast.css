@@ -42,3 +42,4 @@ h3 { font-size: 1.05rem; }
 .fate { flex: 1 0 auto; }
 .lifeline { color: var(--faint-ink); text-align: end; }
 .lifeline.caught { color: var(--held); font-weight: 700; }
+.fate button { display: inline; width: auto; font-weight: 700; text-decoration: underline dotted #a1846b; text-underline-offset: 3px; }

@@ -56,7 +56,9 @@ view RiskRow(risk: Risk) {
   <li>
     <KiteIcon word={kite.word} day={kite.flown_on} size={26}/>
     <span class="fate">
-      <b>{kite.word}</b>
+      <button class="plain" aria-label="Find {kite.word}" on.click={play.choose(risk.kite)}>
+        {kite.word}
+      </button>
       if @last_night is some(night) {
         " goes {wording.when(play.tree.today, night)}"
       } else {

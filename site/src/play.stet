@@ -1,5 +1,6 @@
 // The tree that's on show, and what the visitor is doing with it.
 import ./almanac
+import ./chain
 import ./keepsake
 import ./outlook { Outlook }
 import ./practice
@@ -26,12 +27,21 @@ pub live week = Outlook(@tree, if @refusal is none { @word } else { "" })
 // The night of the forecast whose damage is marked in the picture, where 0 is tonight.
 pub var night_shown: Size = 0
 
+pub var chosen_kite: Size? = none
+pub live chosen_chain = @chosen_kite.map(kite => chain.links_from(@tree.knots, kite)) else []
+
 // The day may also move on, or its kite be flown, in another tab.
 task start_afresh {
   restart on @mode, @tree.today, @tree.kites.size
 
   @draft = Spelling()
   @night_shown = 0
+  @chosen_kite = none
+}
+
+// Choosing a kite a second time lets it go.
+pub fn choose(kite: Size?) {
+  @chosen_kite = if kite == @chosen_kite { none } else { kite }
 }
 
 pub fn show_night(ahead: Size) { @night_shown = ahead }

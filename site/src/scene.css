@@ -4,6 +4,14 @@ svg :global(.dusk) { transition: opacity 1.8s; }
 .knots, .thread { pointer-events: none; }
 .thread.draft { opacity: 1; stroke-width: 2.4; }
 .thread.fraying { opacity: 0.9; stroke-dasharray: 2 7; }
+.thread.lit { opacity: 1; stroke-width: 2; }
+.thread.holding { stroke-width: 5; }
+.thread.dimmed { opacity: 0.08; }
+
+.kite { cursor: pointer; outline: none; transition: opacity 0.25s; }
+.kite.dimmed { opacity: 0.3; }
+.kite:hover, .kite[aria-pressed="true"] { filter: drop-shadow(0 0 5px white) drop-shadow(0 0 3px white); }
+.kite:focus-visible { opacity: 1; outline: 3px solid var(--ring); }
 
 @media (prefers-reduced-motion: no-preference) {
   .leaving {

@@ -1,10 +1,11 @@
 // The picture of the tree and its kites.
 import ./almanac
+import ./chain
 import ./dictionary
 import ./geometry { Point, slack_path }
 import ./gust { Gust }
 import ./kite_art { KiteArt, Ribbon, dye_on }
-import ./knots { Branch }
+import ./knots { Branch, Knot }
 import ./layout
 import ./picture { HungKite, Picture, Thread }
 import ./play
@@ -16,6 +17,13 @@ live nights_shown = play.week.nights[..=play.night_shown].map(night => copy nigh
 live winds_shown = @nights_shown.filter_map(night => night.wind)
 live doomed = @nights_shown.flat_map(night => night.kites_lost)
 
+// The chosen kite's own knots, and those of its chain.
+live lit_knots = @drawn.threads.map(thread => thread.knot).filter(knot => {
+  is_holding(knot) or (play.chosen_kite is some(kite) and chain.leaving(kite, knot) is not none)
+})
+
+fn is_holding(knot: Knot) -> Bool { play.chosen_chain.any(link => link.knot == knot) }
+
 pub view Scene() {
   <svg id="scene" viewBox="0 0 {layout.width} {layout.height}" role="group" aria-label="The tree">
     <Scenery day={play.tree.today} is_dusk={@is_dusk}/>
@@ -24,7 +32,13 @@ pub view Scene() {
     </g>
     if @drawn.kites.last() is some(newest) and newest.is_draft { <Flyer kite={newest.perch.at}/> }
     for branch in Branch.all { <Ribbon branch={branch}/> }
-    for hung in @drawn.kites if hung.kite.is_up() { <HangingKite hung={hung}/> }
+    for hung in @drawn.kites if hung.kite.is_up() {
+      if hung.is_draft {
+        <g class="draft"><KiteInPlace hung={hung}/></g>
+      } else {
+        <KiteButton hung={hung}/>
+      }
+    }
     <g class="knots" fill="#ffd98a" stroke="#4d3826" stroke-width={@drawn.scale}>
       for thread in @drawn.threads {
         <circle cx={thread.from.x} cy={thread.from.y} r={3.4 * @drawn.scale}/>
@@ -42,6 +56,9 @@ view ThreadLine(thread: Thread) {
   <path
     class="thread"
     class.draft={thread.is_draft}
+    class.holding={is_holding(thread.knot)}
+    class.lit={@lit_knots.has(thread.knot)}
+    class.dimmed={play.chosen_kite is not none and not @lit_knots.has(thread.knot)}
     class.fraying={@winds_shown.any(letter => thread.knot.pair.has(letter))}
     d={slack_path(thread.from, thread.to)}
     stroke={if @is_dusk { @dye.light } else { @dye.dark }}
@@ -50,27 +67,44 @@ view ThreadLine(thread: Thread) {
   />
 }
 
-view HangingKite(hung: HungKite) {
-  <g class={if hung.is_draft { "draft" } else { "kite" }} class.doomed={@doomed.has(hung.number)}>
-    <KiteArt
-      word={hung.kite.word}
-      room={if hung.is_draft { dictionary.longest } else { hung.kite.word.size }}
-      dye={dye_on(hung.kite.flown_on)}
-      perch={hung.perch}
-    />
-    if @doomed.has(hung.number) {
-      <g transform="translate({hung.perch.at}) scale({hung.perch.scale}) translate(2 -30)">
-        <path
-          d="M0-13L13 10H-13Z"
-          fill="#ffd23f"
-          stroke="#4d3826"
-          stroke-width="1.5"
-          stroke-linejoin="round"
-        />
-        <path d="M0-5V2M0 6v.1" stroke="#33291f" stroke-width="2.6" stroke-linecap="round"/>
-      </g>
-    }
+view KiteButton(hung: HungKite) {
+  live is_lit = @lit_knots.any(knot => chain.leaving(hung.number, knot) is not none)
+
+  <g
+    class="kite"
+    class.doomed={@doomed.has(hung.number)}
+    class.dimmed={play.chosen_kite is not none and not @is_lit}
+    role="button"
+    tabindex="0"
+    aria-label={hung.kite.word}
+    aria-pressed={play.chosen_kite == hung.number}
+    on.click={play.choose(hung.number)}
+    on.keydown.enter={play.choose(hung.number)}
+    on.keydown.space.prevent={play.choose(hung.number)}
+  >
+    <KiteInPlace hung={hung}/>
   </g>
+}
+
+view KiteInPlace(hung: HungKite) {
+  <KiteArt
+    word={hung.kite.word}
+    room={if hung.is_draft { dictionary.longest } else { hung.kite.word.size }}
+    dye={dye_on(hung.kite.flown_on)}
+    perch={hung.perch}
+  />
+  if @doomed.has(hung.number) {
+    <g transform="translate({hung.perch.at}) scale({hung.perch.scale}) translate(2 -30)">
+      <path
+        d="M0-13L13 10H-13Z"
+        fill="#ffd23f"
+        stroke="#4d3826"
+        stroke-width="1.5"
+        stroke-linejoin="round"
+      />
+      <path d="M0-5V2M0 6v.1" stroke="#33291f" stroke-width="2.6" stroke-linecap="round"/>
+    </g>
+  }
 }
 
 // A child on the ground, who holds today's kite until it's flown.
@@ -87,19 +121,13 @@ view Flyer(kite: Point) {
 view LastNight() {
   if play.tree.blown.last() is some(night) { <Gust letter={almanac.wind_on(night)}/> }
   for hung in @drawn.kites if not hung.kite.is_up() {
-    kite = hung.kite
     <g
       class="leaving"
       opacity="0"
       aria-hidden="true"
       style.animation-delay="{hung.number % 5 * 120}ms"
     >
-      <KiteArt
-        word={kite.word}
-        room={kite.word.size}
-        dye={dye_on(kite.flown_on)}
-        perch={hung.perch}
-      />
+      <KiteInPlace hung={hung}/>
     </g>
   }
 }
