@@ -14,7 +14,7 @@
   --held: #276b38;
 }
 
-body, .page { background: var(--paper); color: var(--ink); }
+html, body, .page { background: var(--paper); color: var(--ink); }
 
 .page { max-width: 96rem; margin-inline: auto; padding: 0 1.5rem 1rem; outline: none; }
 

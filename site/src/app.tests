@@ -8,7 +8,7 @@ with test_tabs
 test "the tree follows the seasons" {
   var tab = open_tab("/")
   for season in ["spring", "summer", "autumn", "winter"] {
-    expect tab.attribute(css(".scenery"), "data-season") == season
+    expect tab.attribute(css(".scenery"), "data-palette") == season
     tab = come_back(tab, 92)
   }
 }
@@ -53,6 +53,8 @@ test "a first kite is flown, and is the only one until tomorrow" {
   tab.reload()
   expect kites_drawn(tab) == ["DEFINE"] and text_of(tab, "#tally") == "1 kite, held by 2 knots"
   expect tab.is_visible("DEFINE is in the tree.") and tab.count(css(".tile")) == 0
+  expect tab.attribute(css(".scenery"), "data-palette") == "dusk"
+    and text_of(tab, ".dusk text") == "O"
   expect text_of(come_back(tab, 1), ".tile") == "IRTSHVAME"
 }
 

@@ -40,7 +40,7 @@ view Sail(word: Str, dye: Dye) {
     stroke-linejoin="round"
   />
   <path d={@design.trim} fill={dye.light}/>
-  <path d="M0 0V-60M-19-39Q0-44 19-39" fill="none" stroke="#2d2438" opacity="0.35"/>
+  <path d="M0 0V-60M-14-40Q0-43 14-40" fill="none" stroke="#2d2438" opacity="0.35"/>
 }
 
 pub view KiteIcon(word: Str, day: Int, size: Int) {

@@ -1,5 +1,4 @@
 svg { display: block; width: 100%; user-select: none; }
-svg :global(.dusk) { transition: opacity 1.8s; }
 
 .knots, .thread { pointer-events: none; }
 .thread.draft { opacity: 1; stroke-width: 2.4; }

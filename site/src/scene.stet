@@ -26,7 +26,7 @@ fn is_holding(knot: Knot) -> Bool { play.chosen_chain.any(link => link.knot == k
 
 pub view Scene() {
   <svg id="scene" viewBox="0 0 {layout.width} {layout.height}" role="group" aria-label="The tree">
-    <Scenery day={play.tree.today} is_dusk={@is_dusk}/>
+    <Scenery day={play.tree.today} is_dusk={@is_dusk} wind={play.week.nights[0].wind}/>
     <g fill="none" stroke-linecap="round">
       for thread in @drawn.threads { <ThreadLine thread={thread}/> }
     </g>
