@@ -24,6 +24,8 @@ h2, h3 { margin: 0; font-family: var(--font-heading); }
 h1 { display: flex; align-items: center; gap: 0.5rem; font-size: 1.75rem; font-style: italic; }
 h1 img { width: 2rem; }
 
+.extras { display: flex; margin-inline-start: auto; }
+
 .page [role="tablist"] { margin: 0; border: 0; box-shadow: none; }
 
 /* The picture is as large as it can be without running off the bottom of the window. */

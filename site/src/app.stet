@@ -1,5 +1,7 @@
+import icons { Icon }
 import extra/zoomable { Zoomable }
 import widgets/tabs
+import ./album { Album }
 import ./composer
 import ./desk { Desk }
 import ./keepsake
@@ -8,6 +10,8 @@ import ./play
 import ./scene { Scene }
 
 view Page() {
+  var is_album_open = false
+
   <main
     class="page light"
     on.keydown={if event.key == "Escape" { play.choose(none) } else { composer.hear_key(event) }}
@@ -23,7 +27,13 @@ view Page() {
       >
         view label(mode) { {mode.label} }
       </tabs.Tabs>
+      <div class="extras">
+        <button class="ghost" on.click={@is_album_open = true}>
+          <Icon name={icons.book_heart}/>"Album"
+        </button>
+      </div>
     </header>
+    if @is_album_open { <Album on.close={@is_album_open = false}/> }
     if keepsake.was_unreadable {
       <p class="alert warning" role="alert">
         "The tree that was saved in this browser couldn't be read, so this is a new one."

@@ -25,7 +25,13 @@ live lit_knots = @drawn.threads.map(thread => thread.knot).filter(knot => {
 fn is_holding(knot: Knot) -> Bool { play.chosen_chain.any(link => link.knot == knot) }
 
 pub view Scene() {
-  <svg id="scene" viewBox="0 0 {layout.width} {layout.height}" role="group" aria-label="The tree">
+  <svg
+    id="scene"
+    xmlns="http://www.w3.org/2000/svg"
+    viewBox="0 0 {layout.width} {layout.height}"
+    role="group"
+    aria-label="The tree"
+  >
     <Scenery day={play.tree.today} is_dusk={@is_dusk} wind={play.week.nights[0].wind}/>
     <g fill="none" stroke-linecap="round">
       for thread in @drawn.threads { <ThreadLine thread={thread}/> }

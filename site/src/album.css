@@ -1,0 +1,6 @@
+.album { width: 44rem; max-width: calc(100vw - 1.5rem); }
+
+header { display: flex; align-items: center; gap: 0.5rem; }
+h2 { flex: 1; font-size: 1.4rem; }
+
+.name { display: flex; align-items: center; gap: 0.5rem; font-weight: 700; letter-spacing: 0.08em; }

@@ -1,0 +1,73 @@
+// The keepsake: every kite that was ever flown, and a picture of the tree to take away.
+import browser
+import fields
+import icons { Icon }
+import locale
+import extra/data_table
+import widgets/dialog
+import ./kite_art { KiteIcon }
+import ./play
+import ./tree { Kite, Tree }
+import ./wording
+
+pub data Entry { word: Text, flown_on: Int, winds: Int, status: Text }
+
+pub Entry is fields.Fields
+
+fn entry_for(grown: Tree, kite: Kite) -> Entry {
+  until = kite.lost_on else grown.today
+  Entry {
+    word: kite.word,
+    flown_on: kite.flown_on,
+    winds: grown.blown.count(night => kite.flown_on <= night < until),
+    status: if kite.is_up() {
+      "In the tree"
+    } else {
+      "Blew away {locale.date(wording.date_of(until), :month_and_day)}"
+    },
+  }
+}
+
+fn save_picture() {
+  scene = document.get_element_by_id("scene") else return
+  Files.download(File([scene.outer_html], "kites-{wording.date_of(play.tree.today)}.svg"))
+}
+
+pub view Album(on.close) {
+  live entries = play.tree.kites.map(kite => entry_for(play.tree, kite)).reversed()
+  live columns = [
+    data_table.column("word", "Kite"),
+    data_table.column("flown_on", "Flown"),
+    data_table.column("status", "Now"),
+    data_table.column("winds", "Winds weathered", numeric: true),
+  ]
+  live table = data_table.table(@entries, entry => "{entry.flown_on}", @columns)
+
+  <dialog.Dialog class="album" aria-labelledby="album" on.close={on.close()}>
+    <header>
+      <h2 id="album">
+        if play.mode == :own { "Your album" } else { "Practice album" }
+      </h2>
+      <button on.click={save_picture()}><Icon name={icons.download}/>"Save a picture"</button>
+      <button class="ghost icon" aria-label="Close the album" autofocus on.click={on.close()}>
+        <Icon name={icons.x}/>
+      </button>
+    </header>
+    <data_table.Table
+      table={@table}
+      label="Kites"
+      empty="Each kite that you fly is kept here, even after it blows away."
+    >
+      view cell(entry, field) {
+        match field {
+          "word" => <span class="name">
+            <KiteIcon word={entry.word} day={entry.flown_on} size={34}/>{entry.word}
+          </span>
+          "flown_on" => "{locale.date(wording.date_of(entry.flown_on))}"
+          else => "{@table.cell_text(entry, field)}"
+        }
+      }
+    </data_table.Table>
+    if @table.page_count > 1 { <data_table.Footer table={@table}/> }
+  </dialog.Dialog>
+}

@@ -1,0 +1,37 @@
+import test_tabs { css, open_tab, role }
+import ./samples { mouse_and_self }
+import ./visits { come_back, fly, open_with }
+
+with test_tabs
+
+test "the album keeps every kite, and counts no wind for days away" {
+  first = open_with(mouse_and_self())
+  fly(first, "fail")
+  tab = come_back(come_back(come_back(first, 1), 1), 20)
+  tab.click("Album")
+  expect tab.texts(css("tbody tr")) == [
+    "FAIL Mar 6, 2027 In the tree 3",
+    "SELF Mar 5, 2027 Blew away Mar 6 1",
+    "MOUSE Mar 4, 2027 Blew away Mar 6 2",
+  ]
+}
+
+test "an empty album says what it's for, and keys in it spell nothing" {
+  tab = open_tab("/")
+  tab.click("Album")
+  expect tab.has_text(role(:dialog), "Each kite that you fly is kept here")
+  tab.press("d")
+  tab.click("Close the album")
+  expect tab.value("Today’s word") == ""
+}
+
+test "the saved picture is an SVG file with the kites in it" {
+  tab = open_with(mouse_and_self())
+  tab.click("Album")
+  tab.click("Save a picture")
+  expect tab.downloads().map(file => file.name) == ["kites-2027-03-06.svg"]
+
+  saved = tab.downloads()[0].text()
+  expect saved.starts_with("<svg") and saved.contains(`xmlns="http://www.w3.org/2000/svg"`)
+  expect saved.contains(">MOUSE<") and saved.contains(">SELF<")
+}
