@@ -4,36 +4,18 @@ import widgets/tabs
 import ./album { Album }
 import ./composer
 import ./desk { Desk }
+import ./help { Help }
 import ./keepsake
 import ./kite_card { KiteCard }
 import ./play
 import ./scene { Scene }
 
 view Page() {
-  var is_album_open = false
-
   <main
     class="page light"
     on.keydown={if event.key == "Escape" { play.choose(none) } else { composer.hear_key(event) }}
   >
-    <header>
-      <h1><img src="/kite.svg" alt=""/>"A Kite a Day"</h1>
-      <tabs.Tabs
-        id="trees"
-        aria-label="Trees"
-        items={play.Mode.all}
-        selected={play.mode}
-        on.select={play.switch_to(value)}
-      >
-        view label(mode) { {mode.label} }
-      </tabs.Tabs>
-      <div class="extras">
-        <button class="ghost" on.click={@is_album_open = true}>
-          <Icon name={icons.book_heart}/>"Album"
-        </button>
-      </div>
-    </header>
-    if @is_album_open { <Album on.close={@is_album_open = false}/> }
+    <Masthead/>
     if keepsake.was_unreadable {
       <p class="alert warning" role="alert">
         "The tree that was saved in this browser couldn't be read, so this is a new one."
@@ -47,4 +29,32 @@ view Page() {
       </div>
     </tabs.Panel>
   </main>
+}
+
+view Masthead() {
+  var is_album_open = false
+  var is_help_open = false
+
+  <header>
+    <h1><img src="/kite.svg" alt=""/>"A Kite a Day"</h1>
+    <tabs.Tabs
+      id="trees"
+      aria-label="Trees"
+      items={play.Mode.all}
+      selected={play.mode}
+      on.select={play.switch_to(value)}
+    >
+      view label(mode) { {mode.label} }
+    </tabs.Tabs>
+    <div class="extras">
+      <button class="ghost" aria-label="Album" on.click={@is_album_open = true}>
+        <Icon name={icons.book_heart}/><span class="wide-only">"Album"</span>
+      </button>
+      <button class="ghost" aria-label="How it works" on.click={@is_help_open = true}>
+        <Icon name={icons.circle_question_mark}/><span class="wide-only">"How it works"</span>
+      </button>
+    </div>
+  </header>
+  if @is_album_open { <Album on.close={@is_album_open = false}/> }
+  if @is_help_open { <Help on.close={@is_help_open = false}/> }
 }

@@ -170,3 +170,12 @@ test "a tab that's loaded in the background is no visit until it's shown" {
   tab.show()
   expect kites_drawn(tab) == []
 }
+
+test "a newcomer is told what to do, and can read the rules" {
+  tab = open_tab("/")
+  expect tab.has_text(css("#news"), "Hang one word in this tree each day")
+  tab.click("How it works")
+  expect tab.is_visible("Days away do no harm.")
+  tab.click("Got it")
+  expect tab.count(role(:dialog)) == 0
+}

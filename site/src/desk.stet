@@ -40,7 +40,7 @@ pub view Desk() {
         </p>
       </div>
     } else {
-      if wording.morning_news(play.tree) is some(news) { <p id="news">{news}</p> }
+      <News/>
       <Composer/>
     }
     if not play.is_out_of_date { <Forecast/> }
@@ -65,4 +65,15 @@ view PracticeButtons() {
     <button on.click={practice.play_days(7)}><Icon name={icons.sprout}/>"Grow a week"</button>
     <button on.click={practice.start_over()}><Icon name={icons.rotate_ccw}/>"Start over"</button>
   </div>
+}
+
+view News() {
+  if play.tree.kites.is_empty() {
+    <p id="news">
+      "Hang one word in this tree each day. It catches wherever it shares two letters in a row with"
+      " another: PINE would catch on RAIN by IN, and on NEST by NE."
+    </p>
+  } else if wording.morning_news(play.tree) is some(news) {
+    <p id="news">{news}</p>
+  }
 }

@@ -24,7 +24,7 @@ pub fn explain(refusal: Refusal, rack: [u8]) -> Text {
     :not_in_rack(letter) if rack.has(letter) =>
       "Today’s rack has only {almanac.copies(rack, letter)} of the letter {Char(letter)}."
     :not_in_rack(letter) => "There’s no {Char(letter)} in today’s rack."
-    :too_short => "Spell a word of {dictionary.shortest} to {dictionary.longest} letters. It needs two letters in a row in common with a word in the tree."
+    :too_short => "Spell a word of {dictionary.shortest} to {dictionary.longest} letters. Threads in the picture show where it would catch."
     :too_long => "A tail has room for only {dictionary.longest} letters."
     :unknown_word => "That isn’t in the word list. Keep going, or try another."
     :nothing_to_catch => "That word would catch on nothing. It has no two letters in a row in common with a word in the tree."
