@@ -21,7 +21,7 @@ html, body, .page { background: var(--paper); color: var(--ink); }
 .page > header { display: flex; flex-wrap: wrap; align-items: center; gap: 0.25rem 1.75rem; padding-block: 0.8rem; }
 
 h2, h3 { margin: 0; font-family: var(--font-heading); }
-h1 { display: flex; align-items: center; gap: 0.5rem; font-size: 1.75rem; font-style: italic; }
+h1 { display: flex; align-items: center; gap: 0.5rem; margin: 0; font-size: 1.75rem; font-style: italic; }
 h1 img { width: 2rem; }
 
 .extras { display: flex; margin-inline-start: auto; }
@@ -47,4 +47,11 @@ h1 img { width: 2rem; }
   .grove { grid-template: "frame" "desk" / minmax(0, 1fr); gap: 0.75rem; }
   .frame { position: relative; top: 0; margin-inline: -0.75rem; }
   .frame .zoomable-frame { border-radius: 0; }
+}
+
+@media (max-width: 34rem) {
+  .page > header { gap: 0 0.75rem; padding-block: 0.4rem; }
+  h1 { font-size: 1.35rem; }
+  h1 img { display: none; }
+  .extras button { padding-inline: 0.55rem; }
 }

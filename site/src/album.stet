@@ -3,6 +3,7 @@ import browser
 import fields
 import icons { Icon }
 import locale
+import messages { DateStyle }
 import extra/data_table
 import widgets/dialog
 import ./kite_art { KiteIcon }
@@ -23,8 +24,15 @@ fn entry_for(grown: Tree, kite: Kite) -> Entry {
     status: if kite.is_up() {
       "In the tree"
     } else {
-      "Blew away {locale.date(wording.date_of(until), :month_and_day)}"
+      "Blew away {day_name(until, :month_and_day)}"
     },
+  }
+}
+
+fn day_name(day: Int, style: DateStyle) -> Text {
+  match play.mode {
+    :own => locale.date(wording.date_of(day), style)
+    :practice => "day {play.tree.blown.count(night => night < day) + 1}"
   }
 }
 
@@ -63,7 +71,7 @@ pub view Album(on.close) {
           "word" => <span class="name">
             <KiteIcon word={entry.word} day={entry.flown_on} size={34}/>{entry.word}
           </span>
-          "flown_on" => "{locale.date(wording.date_of(entry.flown_on))}"
+          "flown_on" => "{day_name(entry.flown_on, :medium)}"
           else => "{@table.cell_text(entry, field)}"
         }
       }

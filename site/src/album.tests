@@ -35,3 +35,10 @@ test "the saved picture is an SVG file with the kites in it" {
   expect saved.starts_with("<svg") and saved.contains(`xmlns="http://www.w3.org/2000/svg"`)
   expect saved.contains(">MOUSE<") and saved.contains(">SELF<")
 }
+
+test "the practice album counts days from its own start" {
+  tab = open_tab("/")
+  for button in ["Practice", "Start over", "Next day", "Grow a week", "Album"] { tab.click(button) }
+  expect tab.texts(css("tbody tr > :nth-child(2)")).join(", ")
+    == "day 8, day 7, day 6, day 5, day 4, day 3, day 2"
+}

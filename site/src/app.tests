@@ -179,3 +179,16 @@ test "a newcomer is told what to do, and can read the rules" {
   tab.click("Got it")
   expect tab.count(role(:dialog)) == 0
 }
+
+test "the page fits a small phone" {
+  tab = open_tab("/")
+  tab.resize(340, 700)
+  tab.click("Practice")
+  expect not tab.overflows_horizontally(css("html"))
+}
+
+test "nothing that's pressed at random breaks the page" {
+  set_time_limit(120s)
+  tab = open_with(mouse_and_self())
+  tab.run_random_steps(80)
+}

@@ -12,10 +12,10 @@ h2 { font-size: 1.4rem; }
   background: var(--card-paper);
 }
 
-.note p { flex: 1; }
+.note p { flex: 1; margin: 0; }
 .note strong { display: block; font: 700 1.2rem var(--font-heading); }
 
-#news { padding: 0.45rem 0.75rem; border-radius: 10px; background: #e6e7f0; color: #2a2d5a; }
+#news { margin: 0; padding: 0.45rem 0.75rem; border-radius: 10px; background: #e6e7f0; color: #2a2d5a; }
 
 .practice { display: flex; flex-wrap: wrap; gap: 4px; }
 .practice button { flex: auto; padding-inline: 0.5rem; }

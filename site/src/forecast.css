@@ -35,7 +35,7 @@ h3 { font-size: 1.05rem; }
   line-height: 1rem;
 }
 
-#night { min-height: 2lh; color: var(--faint-ink); }
+#night { margin: 0; min-height: 2lh; color: var(--faint-ink); }
 
 .risks { display: grid; gap: 0.15rem; margin: 0; padding: 0; list-style: none; }
 .risks li { display: flex; align-items: center; gap: 0.4rem; margin: 0; }

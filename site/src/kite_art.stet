@@ -8,7 +8,7 @@ pub table Dye | dark: Literal | light: Literal {
   poppy       | "#cf3f2b"     | "#ffd166"
   lagoon      | "#0c7c86"     | "#fdf3d8"
   plum        | "#8a3f8f"     | "#ffb3c1"
-  marigold    | "#b35c00"     | "#ffdf7e"
+  marigold    | "#c95c00"     | "#ffdf7e"
   cobalt      | "#2b5cb8"     | "#a5e1f5"
   rose        | "#c22f68"     | "#ffe3d0"
   fern        | "#2f7a3d"     | "#f1ef8e"
@@ -53,11 +53,12 @@ pub view KiteIcon(word: Str, day: Int, size: Int) {
 // `room` is how many letters long the tail is, which may be more than the word has yet.
 pub view KiteArt(word: Str, room: Size, dye: Dye, perch: Perch) {
   <g transform="translate({perch.at}) scale({perch.scale})">
-    <Band perch={perch} letters={room} fill={dye.dark} edge="#fffaf0"/>
-    <Letters word={word} perch={perch} ink="white"/>
-    for blank in word.size..room {
-      spot = perch.offset(F64(blank))
-      <circle cx={spot.x} cy={spot.y} r="2" fill="white" opacity="0.6"/>
+    if word.size < room {
+      <Bows perch={perch} from={word.size} until={room} dye={dye}/>
+    }
+    if not word.is_empty() {
+      <Band perch={perch} letters={word.size} fill={dye.dark} edge="#fffaf0"/>
+      <Letters word={word} perch={perch} ink="white"/>
     }
     <g transform="rotate(-54)">
       <g class="sail" style.animation-delay="{-perch.phase}s"><Sail word={word} dye={dye}/></g>
@@ -83,6 +84,19 @@ pub view Ribbon(branch: Branch) {
     />
     <circle r="5" fill="#fff6df" stroke="#7b5f48" stroke-width="1.5"/>
     <Letters word={branch.word} perch={@perch} ink="#4d3826"/>
+  </g>
+}
+
+// A bare string, with a bow for each letter that could still be added.
+view Bows(perch: Perch, from: Size, until: Size, dye: Dye) {
+  live string =
+    path_through(List.filled_by(until * 4 + 3, step => perch.offset(F64(step) / 4.0 - 0.9)))
+
+  <g stroke={dye.dark} stroke-width="1.5" stroke-linejoin="round">
+    <path d={@string} fill="none"/>
+    for blank in from..until {
+      <path d="M{perch.offset(F64(blank))}l-3-11 11 3-16 16 11 3Z" fill={dye.light}/>
+    }
   </g>
 }
 
