@@ -5,7 +5,7 @@ import ./tree { Tree }
 
 // April 2, 2001. Practicing in the past gives away none of the racks that are still to come.
 const first_day = 11_414
-const head_start = 9
+const head_start = 11
 
 live store = storage.slot("practice", Tree(first_day))
 

@@ -7,7 +7,8 @@ with test_tabs
 test "the practice tree starts grown, and its days pass at will" {
   tab = open_tab("/")
   tab.click("Practice")
-  expect text_of(tab, "#day") == "Wednesday, practice day 10" and kites_drawn(tab).size > 5
+  expect text_of(tab, "#day") == "Friday, practice day 12" and kites_drawn(tab).size > 5
+  expect tab.count(css(".lifeline")) > 0
 
   for _ in 0..7 { tab.click("Hint") }
   word = tab.value("Today’s word")
@@ -15,17 +16,17 @@ test "the practice tree starts grown, and its days pass at will" {
   expect kites_drawn(tab).last() == word and tab.count(css(".tile")) == 0
 
   tab.click("Next day")
-  expect text_of(tab, "#day") == "Thursday, practice day 11" and tab.count(css(".tile")) == 9
+  expect text_of(tab, "#day") == "Saturday, practice day 13" and tab.count(css(".tile")) == 9
   tab.click("Grow a week")
   tab.reload()
   tab.click("Practice")
-  expect text_of(tab, "#day") == "Thursday, practice day 18"
+  expect text_of(tab, "#day") == "Saturday, practice day 20"
 }
 
 test "starting over leaves the practice tree bare" {
   tab = open_tab("/")
   for button in ["Practice", "Start over", "My tree", "Practice"] { tab.click(button) }
-  expect text_of(tab, "#day") == "Thursday, practice day 1" and kites_drawn(tab) == []
+  expect text_of(tab, "#day") == "Saturday, practice day 1" and kites_drawn(tab) == []
 }
 
 test "practice leaves the visitor's own tree alone" {
