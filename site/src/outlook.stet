@@ -64,13 +64,14 @@ fn choices(tree: Tree) -> List<Choice> {
 // The soonest to go comes first.
 pub fn risks(tree: Tree) -> List<Risk> {
   options = choices(tree)
-  var found = List<Risk>()
+  var found = List<Risk>(), winds = List<u8>()
   for night, forecast in Outlook(tree).nights {
+    if forecast.wind is some(letter) { winds.push(letter) }
     for kite in forecast.kites_lost {
-      lifelines = pairs_of(tree.kites[kite].word).filter(pair => {
-        options.any(it => it.outlook.last_night_of(kite) != night and it.word.contains(pair.text()))
-      })
-
+      helpful = options.filter(choice => choice.outlook.last_night_of(kite) != night)
+      lifelines = pairs_of(tree.kites[kite].word)
+        .filter(pair => not winds.any(letter => pair.has(letter)))
+        .filter(pair => helpful.any(choice => choice.word.contains(pair.text())))
       found.push(Risk { kite, night, lifelines })
     }
   }

@@ -43,3 +43,15 @@ test "the forecast comes true" {
     expect night.knots_left == tree.knots.size
   }
 }
+
+test "a pair that frays too soon is no lifeline, even in a word that helps by another" {
+  var tree = Tree(march(1))
+  for _ in 0..30 {
+    play_days(edit tree, 1)
+    for risk in risks(tree) {
+      for ahead in 0..=risk.night {
+        expect not risk.lifelines.any(pair => pair.has(almanac.wind_on(tree.today + ahead)))
+      }
+    }
+  }
+}
