@@ -23,7 +23,7 @@ view Page() {
     }
     <tabs.Panel id="trees" class="grove">
       <Desk/>
-      <div class="frame">
+      <div id="frame" class="frame">
         <Zoomable label="Picture of the tree" most={4.0}><Scene/></Zoomable>
         if play.chosen_kite is some(number) { <KiteCard number={number}/> }
       </div>

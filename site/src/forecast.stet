@@ -56,7 +56,7 @@ view RiskRow(risk: Risk) {
   <li>
     <KiteIcon word={kite.word} day={kite.flown_on} size={26}/>
     <span class="fate">
-      <button class="plain" aria-label="Find {kite.word}" on.click={play.choose(risk.kite)}>
+      <button class="plain" aria-label="Find {kite.word}" on.click={find(risk.kite)}>
         {kite.word}
       </button>
       if @last_night is some(night) {
@@ -71,4 +71,10 @@ view RiskRow(risk: Risk) {
       <span class="lifeline">"try {risk.lifelines.map(pair => pair.text()).join(", ")}"</span>
     }
   </li>
+}
+
+// On a phone, the picture is out of sight from this list.
+fn find(kite: Size) {
+  play.choose(kite)
+  Window.scroll_into_view("frame")
 }

@@ -1,4 +1,4 @@
-import test_tabs { css }
+import test_tabs { css, wait }
 import ./samples { lone_mouse, mouse_and_self }
 import ./visits { come_back, fly, open_with, text_of }
 
@@ -29,7 +29,10 @@ test "an old kite's chain can run through a younger one" {
 
 test "a kite that's coming loose can be found from its row" {
   tab = open_with(mouse_and_self())
+  tab.resize(390, 600)
   tab.click("Find MOUSE")
+  wait(1s)
+  expect tab.bounding_box(css("#scene")).y > -1.0
   expect text_of(tab, ".details") == "It has 2 knots. Without help, it blows away tonight."
   tab.click("Close")
   expect tab.count(css(".kite-card")) == 0

@@ -5,7 +5,7 @@ svg { display: block; width: 100%; user-select: none; }
 .thread.fraying { opacity: 0.9; stroke-dasharray: 2 7; }
 .thread.lit { opacity: 1; stroke-width: 2; }
 .thread.holding { stroke-width: 5; }
-.thread.dimmed { opacity: 0.08; }
+.thread.dimmed:not(.draft) { opacity: 0.08; }
 
 .kite { cursor: pointer; outline: none; transition: opacity 0.25s; }
 .kite.dimmed { opacity: 0.3; }
