@@ -3,6 +3,7 @@
 @palette { color: #c4402c; gray: warm }
 
 :root {
+  scrollbar-gutter: stable;
   --radius: 10px;
   --font-heading: "Iowan Old Style", "Palatino Linotype", Palatino, Georgia, serif;
   --paper: #faf4e8;

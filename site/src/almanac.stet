@@ -13,6 +13,9 @@ const spare_consonants = "BCDDFGHHKLLMNNPRRSTTVWY"
 // Every one of these catches on a branch, so even a bare tree has a word for every rack.
 const rack_words: List<Text> = dictionary.words.filter(is_rack_word)
 
+// A rack with fewer different letters spells too few words, and is dealt again.
+const least_variety = 7
+
 const rack_seed = 1
 const wind_seed = 2
 
@@ -26,12 +29,13 @@ fn is_rack_word(word: Str) -> Bool {
 // The day's nine letters.
 pub fn rack_on(day: DayNumber) -> List<u8> {
   var dice = random.stream(rack_seed, day)
-  var rack = List<u8>()
-  rack.extend(rack_words[dice.below(rack_words.size)])
-  rack.push(spare_vowels[dice.below(spare_vowels.size)])
-  rack.push(spare_consonants[dice.below(spare_consonants.size)])
-  dice.shuffle(edit rack)
-  rack
+  loop {
+    var rack = concat([rack_words[dice.below(rack_words.size)]])
+    rack.push(spare_vowels[dice.below(spare_vowels.size)])
+    rack.push(spare_consonants[dice.below(spare_consonants.size)])
+    dice.shuffle(edit rack)
+    if Set.of(rack).size >= least_variety { return rack }
+  }
 }
 
 // The letter that's frayed on the night after `day`. The winds come as one shuffled alphabet after

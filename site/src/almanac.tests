@@ -8,7 +8,7 @@ test "a date always brings the same rack and wind" {
 
 test "every rack has nine letters, and a full tail that catches on a branch" (day: DayNumber) {
   ribbons = "RAIN LEAF MOON LARK NEST"
-  expect rack_on(day).size == 9
+  expect rack_on(day).size == 9 and Set.of(rack_on(day)).size >= 7
   expect words_from(rack_on(day)).any(word => {
     word.size == 7 and pairs_of(word).any(pair => ribbons.contains(pair.text()))
   })
