@@ -104,6 +104,11 @@ pub fn Tree.knots_for(self, word: Str) -> List<Knot> {
 
 // Why `word` can't be today's kite, or none if it can.
 pub fn Tree.refusal(self, word: Str) -> Refusal? {
+  spec is_days_first = every kite in @kites { kite.flown_on != @today }
+  spec is_word = dictionary.has(word) and 3 <= word.size <= 7
+  spec is_in_rack = almanac.missing_letter(almanac.rack_on(@today), word) is none
+  claim (result is none) == (is_days_first and is_word and is_in_rack and @knots_for(word).size > 0)
+
   if @todays_kite() is not none { return :already_flown }
   if almanac.missing_letter(almanac.rack_on(@today), word) is some(letter) {
     return :not_in_rack(letter)
