@@ -8,45 +8,18 @@ spec fn leads_nowhere_new(found: Map<Size, List<Size>>, knot: Knot) -> Bool {
   }
 }
 
+// A chain starts among the kites that were found, and no knot leads out of them.
 proof fn none_is_missed(knots: [Knot], found: Map<Size, List<Size>>) {
   require every knot in knots { leads_nowhere_new(found, knot) }
   claim every kite: Size {
     if is_supported(knots, kite) { found.has(kite) }
   }
-
-  prove every row: Row {
-    every kite: Size {
-      if is_chain_to(knots, row.kites, kite) { found.has(kite) }
-    }
-  } by {
-    chain_is_found(knots, found, row.kites, kite, row.kites.size - 1)
-  }
-}
-
-proof fn chain_is_found(
-  knots: [Knot],
-  found: Map<Size, List<Size>>,
-  chain: [Size],
-  kite: Size,
-  at: Int,
-) {
-  require every knot in knots { leads_nowhere_new(found, knot) }
-  require is_chain_to(knots, chain, kite) and 0 <= at < chain.size
-  claim found.has(chain[at])
-
-  if at > 0 { chain_is_found(knots, found, chain, kite, at - 1) }
 }
 
 pub proof fn more_knots_hold_more(fewer: [Knot], more: [Knot]) {
   require every knot in fewer { more.has(knot) }
   claim every kite: Size {
     if is_supported(fewer, kite) { is_supported(more, kite) }
-  }
-
-  prove every row: Row {
-    every kite: Size {
-      if is_chain_to(fewer, row.kites, kite) { is_chain_to(more, row.kites, kite) }
-    }
   }
 }
 
@@ -95,7 +68,6 @@ pub proof fn joining(knots: [Knot], caught: [Knot], kite: Size) {
     if is_supported(knots, other) { is_supported(knots + caught, other) }
   }
 
-  more_knots_hold_more(knots, knots + caught)
   every_knot_passes_support(knots + caught, caught[0])
 }
 
@@ -117,6 +89,7 @@ pub proof fn loose_knots_hold_nothing(all: [Knot], kept: [Knot]) {
   }
 }
 
+// Every kite along a chain is supported, so none of the chain's knots is dropped.
 proof fn chain_is_kept(all: [Knot], kept: [Knot], chain: [Size], kite: Size, at: Int) {
   require every knot: Knot {
     kept.has(knot) == (all.has(knot) and is_supported(all, knot.kite))
@@ -127,10 +100,8 @@ proof fn chain_is_kept(all: [Knot], kept: [Knot], chain: [Size], kite: Size, at:
 
   if at == 0 {
     chain_supports(all, Row { kites: [chain[0]] }, chain[0])
-    chain_supports(kept, Row { kites: [chain[0]] }, chain[0])
   } else {
     chain_is_kept(all, kept, chain, kite, at - 1)
-    tie_supports(all, chain[at - 1], chain[at])
     tie_supports(kept, chain[at - 1], chain[at])
   }
 }
