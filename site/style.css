@@ -19,10 +19,25 @@ html, body, .page { background: var(--paper); color: var(--ink); }
 
 .page { max-width: 96rem; margin-inline: auto; padding: 0 1.5rem 1rem; outline: none; }
 
-.page > header { display: flex; flex-wrap: wrap; align-items: center; gap: 0.25rem 1.75rem; padding-block: 0.8rem; }
+.page > header {
+  display: flex;
+  flex-wrap: wrap;
+  align-items: center;
+  gap: 0.25rem 1.75rem;
+  padding-block: 0.8rem;
+}
 
 h2, h3 { margin: 0; font-family: var(--font-heading); }
-h1 { display: flex; align-items: center; gap: 0.5rem; margin: 0; font-size: 1.75rem; font-style: italic; }
+
+h1 {
+  display: flex;
+  align-items: center;
+  gap: 0.5rem;
+  margin: 0;
+  font-size: 1.75rem;
+  font-style: italic;
+}
+
 h1 img { width: 2rem; }
 
 .extras { display: flex; margin-inline-start: auto; }

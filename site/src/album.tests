@@ -8,6 +8,7 @@ test "the album keeps every kite, and counts no wind for days away" {
   first = open_with(mouse_and_self())
   fly(first, "fail")
   tab = come_back(come_back(come_back(first, 1), 1), 20)
+  expect tab.texts(css("#tally")) == ["1 kite, held by 1 knot"]
   tab.click("Album")
   expect tab.texts(css("tbody tr")) == [
     "FAIL Mar 6, 2027 In the tree 3",

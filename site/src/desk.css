@@ -1,4 +1,10 @@
-.desk { grid-area: desk; display: grid; grid-template-columns: minmax(0, 1fr); gap: 0.9rem; outline: none; }
+.desk {
+  grid-area: desk;
+  display: grid;
+  grid-template-columns: minmax(0, 1fr);
+  gap: 0.9rem;
+  outline: none;
+}
 
 h2 { font-size: 1.4rem; }
 
@@ -15,7 +21,13 @@ h2 { font-size: 1.4rem; }
 .note p { flex: 1; margin: 0; }
 .note strong { display: block; font: 700 1.2rem var(--font-heading); }
 
-#news { margin: 0; padding: 0.45rem 0.75rem; border-radius: 10px; background: #e6e7f0; color: #2a2d5a; }
+#news {
+  margin: 0;
+  padding: 0.45rem 0.75rem;
+  border-radius: 10px;
+  background: #e6e7f0;
+  color: #2a2d5a;
+}
 
 .practice { display: flex; flex-wrap: wrap; gap: 4px; }
 .practice button { flex: auto; padding-inline: 0.5rem; }

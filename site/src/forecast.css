@@ -2,7 +2,12 @@ section { display: grid; gap: 0.5rem; padding-top: 0.8rem; border-top: 1px solid
 
 h3 { font-size: 1.05rem; }
 
-.nights { display: grid; grid-template-columns: 1.5fr repeat(7, minmax(0, 1fr)); gap: 4px; margin-bottom: 0.3rem; }
+.nights {
+  display: grid;
+  grid-template-columns: 1.5fr repeat(7, minmax(0, 1fr));
+  gap: 4px;
+  margin-bottom: 0.3rem;
+}
 
 .night {
   position: relative;
@@ -42,4 +47,11 @@ h3 { font-size: 1.05rem; }
 .fate { flex: 1 0 auto; }
 .lifeline { color: var(--faint-ink); text-align: end; }
 .lifeline.caught { color: var(--held); font-weight: 700; }
-.fate button { display: inline; width: auto; font-weight: 700; text-decoration: underline dotted #a1846b; text-underline-offset: 3px; }
+
+.fate button {
+  display: inline;
+  width: auto;
+  font-weight: 700;
+  text-decoration: underline dotted #a1846b;
+  text-underline-offset: 3px;
+}

@@ -7,7 +7,7 @@ with test_tabs
 test "the winds are announced a week ahead" {
   tab = open_with(lone_mouse())
   expect tab.texts(css(".night small")).join(" ") == "Tonight Sat Sun Mon Tue Wed Thu Fri"
-  expect text_of(tab, ".night b") == "CMQZPAHB"
+  expect text_of(tab, ".night b") == "CMQZPAHB" and tab.is_visible("The wind next Friday: B")
   expect text_of(come_back(tab, 7), ".night:first-child b") == "B"
 }
 

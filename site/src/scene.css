@@ -9,7 +9,11 @@ svg { display: block; width: 100%; user-select: none; }
 
 .kite { cursor: pointer; outline: none; transition: opacity 0.25s; }
 .kite.dimmed { opacity: 0.3; }
-.kite:hover, .kite[aria-pressed="true"] { filter: drop-shadow(0 0 5px white) drop-shadow(0 0 3px white); }
+
+.kite:hover, .kite[aria-pressed="true"] {
+  filter: drop-shadow(0 0 5px white) drop-shadow(0 0 3px white);
+}
+
 .kite:focus-visible { opacity: 1; outline: 3px solid var(--ring); }
 
 @media (prefers-reduced-motion: no-preference) {

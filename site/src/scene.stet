@@ -7,13 +7,16 @@ import ./gust { Gust }
 import ./kite_art { KiteArt, Ribbon, dye_on }
 import ./knots { Branch, Knot }
 import ./layout
+import ./outlook { Night }
 import ./picture { HungKite, Picture, Thread }
 import ./play
 import ./scenery { Scenery }
 
 live drawn = Picture(play.tree, play.word)
 live is_dusk = play.tree.todays_kite() is not none
-live nights_shown = play.week.nights[..=play.night_shown].map(night => copy night)
+
+// What will have gone by the end of the night that's chosen in the forecast.
+live nights_shown: List<Night> = play.week.nights[..=play.night_shown]
 live winds_shown = @nights_shown.filter_map(night => night.wind)
 live doomed = @nights_shown.flat_map(night => night.kites_lost)
 

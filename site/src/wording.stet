@@ -24,10 +24,12 @@ pub fn explain(refusal: Refusal, rack: [u8]) -> Text {
     :not_in_rack(letter) if rack.has(letter) =>
       "Today’s rack has only {almanac.copies(rack, letter)} of the letter {Char(letter)}."
     :not_in_rack(letter) => "There’s no {Char(letter)} in today’s rack."
-    :too_short => "Spell a word of {dictionary.shortest} to {dictionary.longest} letters. Threads in the picture show where it would catch."
+    :too_short => "Spell a word of {dictionary.shortest} to {dictionary.longest} letters. "
+      + "Threads in the picture show where it would catch."
     :too_long => "A tail has room for only {dictionary.longest} letters."
     :unknown_word => "That isn’t in the word list. Keep going, or try another."
-    :nothing_to_catch => "That word would catch on nothing. It has no two letters in a row in common with a word in the tree."
+    :nothing_to_catch => "That word would catch on nothing. "
+      + "It has no two letters in a row in common with a word in the tree."
   }
 }
 
@@ -85,5 +87,6 @@ pub fn morning_news(grown: Tree) -> Text? {
   toll: Text = if lost.is_empty() { "no kite" } else { few(lost) }
   wind = "{Char(almanac.wind_on(night))} wind"
   if night == grown.today - 1 { return "Last night’s {wind} took {toll}." }
-  "After your visit on {locale.date(date_of(night), :month_and_day)}, the {wind} took {toll}. The air has been still since."
+  visit = locale.date(date_of(night), :month_and_day)
+  "After your visit on {visit}, the {wind} took {toll}. The air has been still since."
 }
