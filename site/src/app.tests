@@ -153,6 +153,7 @@ test "the morning shows the wind once, and says what it took" {
   tab.reload()
   expect tab.count(css(".gust, .leaving")) == 0
   expect text_of(tab, "#news") == "Last night’s M wind took MOUSE and SELF."
+  expect text_of(come_back(tab, 1), "#news") == "Last night’s Q wind took no kite."
 }
 
 test "a visit brings its night's wind even if no kite is flown" {

@@ -19,6 +19,8 @@ test "choosing a night shows what will have gone by its end" {
   tab.click("The wind on Saturday: M")
   expect text_of(tab, "#night") == "The wind on Saturday frays 1 knot with M, and takes MOUSE."
   expect tab.count(css(".fraying")) == 1 and text_of(tab, ".doomed text") == "MOUSE"
+  tab.click("The wind on Sunday: Q")
+  expect tab.count(css(".fraying")) == 1 and text_of(tab, ".doomed text") == "MOUSE"
 }
 
 test "the forecast follows the draft" {
