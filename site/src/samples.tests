@@ -4,6 +4,7 @@
 //   Rack    DIOEESSNF  IRTSHVAME  IHNTIEIRL  USTECODEM  RYHSREALF  EWUAAIFLR
 //   Wind    O          K          J          X          C          M          Q  Z  P  A  H  B  E
 import time { DayNumber }
+import ./almanac
 import ./tree { Tree }
 
 pub fn march(day: Int) -> DayNumber { 20_877 + day }
@@ -22,4 +23,29 @@ pub fn mouse_and_self() -> Tree {
   grown.fly("SELF")
   grown.visit(march(6))
   grown
+}
+
+// How long it is until the next visit.
+pub table Gap  | days: Int {
+  next_day     | 1
+  same_day     | 0
+  a_day_missed | 2
+  a_month_away | 30
+  a_day_back   | -1
+  five_back    | -5
+}
+
+// A visit with no `choice` flies no kite.
+pub data Visit { choice: u8?, gap: Gap }
+
+// One of the words that could be flown now, however weak. It's none once today's kite is up.
+pub fn chosen_word(grown: Tree, choice: u8) -> Text? {
+  rack = almanac.rack_on(grown.today)
+  words = almanac.words_from(rack).filter(word => grown.refusal(word) is none)
+  if words.is_empty() { none } else { words[Int(choice) % words.size] }
+}
+
+pub fn make_visit(edit grown: Tree, visit: Visit) {
+  if visit.choice is some(choice) and chosen_word(grown, choice) is some(word) { grown.fly(word) }
+  grown.visit(grown.today + visit.gap.days)
 }

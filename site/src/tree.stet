@@ -218,6 +218,8 @@ pub data SavedTree is Json {
 
 // Saved text may have been damaged, so it's only taken for a tree if it keeps the rules.
 pub Tree is StandIn {
+  is_lossless = true
+
   fn stand_in(self) -> SavedTree {
     SavedTree { today: @today, kites: @kites, knots: @knots, blown: @blown }
   }
@@ -230,4 +232,9 @@ pub Tree is StandIn {
       and every number in 0..kites.size { kites[number].is_up() == held.has(number) }
     if is_sound { Tree { today, kites, knots, blown } } else { none }
   }
+}
+
+// The check above is never too strict: every tree reads back from its saved text as itself.
+pub proof fn every_tree_reads_back(tree: Tree) {
+  claim json.try_decode<Tree>(json.encode(tree)) == tree
 }

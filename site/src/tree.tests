@@ -69,18 +69,6 @@ test "a clock that was years fast doesn't lock the tree" {
   expect words_up(tree) == ["FIN"]
 }
 
-test "a saved tree reads back, unless it breaks a rule" {
-  saved = json.encode(mouse_and_self())
-  expect json.try_decode<Tree>(saved) == mouse_and_self()
-
-  (sound, damaged) = each(
-    (`{"branch":"moon"}`, `{"kite":1}`),
-    (`{"kite":0}`, `{"kite":9}`),
-    (`"flown_on":20882`, `"flown_on":20881`),
-  )
-  expect saved.contains(sound) and json.try_decode<Tree>(saved.replace(sound, damaged)) is none
-}
-
 // The model keeps no knots. A pair that two words share is a whole knot unless one of its letters
 // has blown since the younger word was flown.
 data ModelTail { word: Text, is_ribbon: Bool = false, winds_since: Text = "" }

@@ -1,0 +1,39 @@
+// What's read back from saved text, and what's refused.
+import json
+import ./samples { Visit, make_visit, march, mouse_and_self }
+import ./tree { Tree }
+
+// The first release wrote this. Visitors have such text in their browsers, so never edit it.
+const first_release: Str = embed "saves/first_release.json"
+
+test "a save from the first release still reads, with its days away and its clock put back" {
+  var grown = mouse_and_self()
+  grown.fly("FAIL")
+  grown.visit(march(20))
+  grown.visit(march(3))
+  grown.fly("THINE")
+  grown.visit(march(1))
+  grown.fly("DEFINE")
+  grown.visit(march(2))
+  expect json.try_decode<Tree>(first_release) == grown
+}
+
+test "a tree reads back as itself after any visits" (visits: List<Visit>) {
+  var grown = mouse_and_self()
+  for visit in visits {
+    make_visit(edit grown, visit)
+    expect json.try_decode<Tree>(json.encode(grown)) == grown
+  }
+}
+
+test "a saved tree reads back, unless it breaks a rule" {
+  saved = json.encode(mouse_and_self())
+  expect json.try_decode<Tree>(saved) == mouse_and_self()
+
+  (sound, damaged) = each(
+    (`{"branch":"moon"}`, `{"kite":1}`),
+    (`{"kite":0}`, `{"kite":9}`),
+    (`"flown_on":20882`, `"flown_on":20881`),
+  )
+  expect saved.contains(sound) and json.try_decode<Tree>(saved.replace(sound, damaged)) is none
+}
