@@ -34,13 +34,16 @@ test "a page that's left open counts as days away" {
 }
 
 test "a damaged save is reported, and isn't thrown away" {
+  sound = json.encode(mouse_and_self())
+  damaged: Text =
+    each("scribble", sound.replace("MOUSE", "ZZ"), sound.replace("SELF", "SELFÉÉÉÉÉÉAAAAAAA"))
   tab = open_tab("/")
-  tab.store(:local, "tree", "scribble")
+  tab.store(:local, "tree", damaged)
   tab.reload()
   expect tab.has_text(role(:alert), "couldn't be read")
-  expect tab.stored(:local, "tree") == "scribble"
+  expect tab.stored(:local, "tree") == damaged
   fly(tab, "fin")
-  expect tab.stored(:local, "tree.unread") == "scribble"
+  expect tab.stored(:local, "tree.unread") == damaged
 }
 
 test "a first kite is flown, and is the only one until tomorrow" {

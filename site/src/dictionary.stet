@@ -13,8 +13,27 @@ const others: Str = embed "words/others.txt"
 // Every word, in capitals and in alphabetical order.
 pub const words: List<Text> = list_words()
 
+// The build works this out, for the proof of `has`.
+const do_all_fit: Bool = all_fit(words)
+
+fn all_fit(list: [Text]) -> Bool { list.all(word => fits_tail(word)) }
+
+pub fn fits_tail(word: Str) -> Bool {
+  shortest <= word.size <= longest and word.bytes.all(letter => letter is 'A'..='Z')
+}
+
 pub fn has(word: Str) -> Bool {
-  words.get(words.partition_point(other => other < word)) == word
+  claim if result { fits_tail(word) }
+
+  prove do_all_fit
+  prove all_fit(words)
+  is_listed(words, word)
+}
+
+fn is_listed(sorted: [Text], word: Str) -> Bool {
+  claim if result and all_fit(sorted) { fits_tail(word) }
+
+  sorted.get(sorted.partition_point(other => other < word)) == word
 }
 
 fn list_words() -> List<Text> {

@@ -37,3 +37,27 @@ test "a saved tree reads back, unless it breaks a rule" {
   )
   expect saved.contains(sound) and json.try_decode<Tree>(saved.replace(sound, damaged)) is none
 }
+
+test "a save is refused if a knot's pair is missing from either of its words" {
+  saved = json.encode(mouse_and_self())
+  (sound, damaged) = each(
+    ("MOUSE", "ZZ"),
+    ("MOUSE", "MOUTH"),
+    ("SELF", "GOLF"),
+    (`"moon"`, `"lark"`),
+    (`"first":83,"second":69`, `"first":69,"second":83`),
+  )
+  expect saved.contains(sound) and json.try_decode<Tree>(saved.replace(sound, damaged)) is none
+}
+
+test "a save is refused if a tail isn't 3 to 7 capitals, even one that has blown away" {
+  saved: Text = each(json.encode(mouse_and_self()), first_release)
+  tail = each("", "SE", "SELFSAME", "SELf", "SE F", "SE@", "SE[", "SEÉ", "SELFÉÉÉÉÉÉAAAAAAA")
+  expect json.try_decode<Tree>(saved.replace("SELF", tail)) is none
+}
+
+test "a tree outlives its words' places in the word list" {
+  tail = each("SEZ", "SEAAAAA")
+  saved = json.encode(mouse_and_self()).replace("SELF", tail)
+  expect json.try_decode<Tree>(saved) is some(grown) and grown.kites[1].word == tail
+}

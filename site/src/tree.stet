@@ -4,7 +4,7 @@ import json { Json }
 import time { DayNumber }
 import ./almanac
 import ./dictionary
-import ./knots { Branch, Hold, Knot, has_pair, knots_between, unfrayed }
+import ./knots { Branch, Hold, Knot, Pair, has_pair, knots_between, pairs_of, unfrayed }
 import ./support { is_supported }
 
 pub data Kite is Json {
@@ -40,6 +40,10 @@ pub type Tree {
   claim every knot in @knots { are_ends_up(@kites, knot) }
   // Each date allows one kite.
   claim has_one_a_day(@kites)
+  // Every tail is 3 to 7 capitals. It needn't be in the word list, which may lose a word one day.
+  claim every kite in @kites { dictionary.fits_tail(kite.word) }
+  // A knot's pair is in both of the words that it joins.
+  claim every knot in @knots { is_shared(@kites, knot) }
 
 fn is_up(kites: [Kite], number: Size) -> Bool { number < kites.size and kites[number].is_up() }
 
@@ -48,6 +52,17 @@ fn are_ends_up(kites: [Kite], knot: Knot) -> Bool {
     :branch(_) => is_up(kites, knot.kite)
     :kite(older) => is_up(kites, knot.kite) and is_up(kites, older)
   }
+}
+
+spec fn is_shared(kites: [Kite], knot: Knot) -> Bool {
+  is_on_tail(kites, knot.kite, knot.pair) and match knot.hold {
+    :branch(branch) => has_pair(branch.word, knot.pair)
+    :kite(older) => is_on_tail(kites, older, knot.pair)
+  }
+}
+
+spec fn is_on_tail(kites: [Kite], number: Size, pair: Pair) -> Bool {
+  number < kites.size and has_pair(kites[number].word, pair)
 }
 
 fn has_one_a_day(kites: [Kite]) -> Bool {
@@ -228,9 +243,18 @@ pub Tree is StandIn {
     SavedTree { today, kites, knots, blown } = take saved
     held = support.chains(knots)
     is_sound = has_one_a_day(kites)
-      and knots.all(knot => are_ends_up(kites, knot))
+      and kites.all(kite => dictionary.fits_tail(kite.word))
+      and knots.all(knot => are_ends_up(kites, knot) and could_be_tied(kites, knot))
       and every number in 0..kites.size { kites[number].is_up() == held.has(number) }
     if is_sound { Tree { today, kites, knots, blown } } else { none }
+  }
+}
+
+fn could_be_tied(kites: [Kite], knot: Knot) -> Bool {
+  kite = kites.get(knot.kite) else return false
+  pairs_of(kite.word).has(knot.pair) and match knot.hold {
+    :branch(branch) => pairs_of(branch.word).has(knot.pair)
+    :kite(older) => older < kites.size and pairs_of(kites[older].word).has(knot.pair)
   }
 }
 
