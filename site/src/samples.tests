@@ -5,6 +5,7 @@
 //   Wind    O          K          J          X          C          M          Q  Z  P  A  H  B  E
 import time { DayNumber }
 import ./almanac
+import ./dictionary
 import ./tree { Tree }
 
 pub fn march(day: Int) -> DayNumber { 20_877 + day }
@@ -37,12 +38,20 @@ pub table Gap  | days: Int {
 
 // A visit with no `choice` flies no kite.
 pub data Visit { choice: u8?, gap: Gap }
+pub type Visits = List<Visit> where it.size <= 40
 
 // One of the words that could be flown now, however weak. It's none once today's kite is up.
 pub fn chosen_word(grown: Tree, choice: u8) -> Text? {
+  if grown.todays_kite() is not none { return none }
   rack = almanac.rack_on(grown.today)
-  words = almanac.words_from(rack).filter(word => grown.refusal(word) is none)
-  if words.is_empty() { none } else { words[Int(choice) % words.size] }
+  words = dictionary.words
+  for at in 0..words.size {
+    // The stride spreads small choices over the whole list.
+    word = words[(Int(choice) * 4099 + at) % words.size]
+    if almanac.missing_letter(rack, word) is none and grown.refusal(word) is none { return word }
+  }
+
+  panic("no word can be flown")
 }
 
 pub fn make_visit(edit grown: Tree, visit: Visit) {

@@ -1,6 +1,6 @@
 // What's read back from saved text, and what's refused.
 import json
-import ./samples { Visit, make_visit, march, mouse_and_self }
+import ./samples { Visits, make_visit, march, mouse_and_self }
 import ./tree { Tree }
 
 // The first release wrote this. Visitors have such text in their browsers, so never edit it.
@@ -18,7 +18,7 @@ test "a save from the first release still reads, with its days away and its cloc
   expect json.try_decode<Tree>(first_release) == grown
 }
 
-test "a tree reads back as itself after any visits" (visits: List<Visit>) {
+test "a tree reads back as itself after any visits" (visits: Visits) {
   var grown = mouse_and_self()
   for visit in visits {
     make_visit(edit grown, visit)
