@@ -27,6 +27,10 @@ pub Hold is Json
 // A knot belongs to the younger `kite`, but it holds in both directions.
 pub data Knot is Json { kite: Size, hold: Hold, pair: Pair }
 
+pub spec fn Knot.is_from_younger(self) -> Bool {
+  if @hold is :kite(older) { older < @kite } else { true }
+}
+
 pub spec fn has_pair(word: Str, pair: Pair) -> Bool {
   any at in 1..word.size { word[at - 1] == pair.first and word[at] == pair.second }
 }
@@ -34,6 +38,7 @@ pub spec fn has_pair(word: Str, pair: Pair) -> Bool {
 // A word's pairs in reading order. One that comes twice is listed once.
 pub fn pairs_of(word: Str) -> List<Pair> {
   claim every pair: Pair { result.has(pair) == has_pair(word, pair) }
+  claim result.all_distinct(pair => pair)
 
   var pairs = List<Pair>()
   for at in 1..word.size {
@@ -51,6 +56,8 @@ pub fn knots_between(kite: Size, word: Str, hold: Hold, older: Str) -> List<Knot
     result.has(knot) == (knot.kite == kite and knot.hold == hold and is_shared)
   }
 
+  claim result.all_distinct(knot => knot)
+
   older_pairs = pairs_of(older)
   pairs_of(word).filter(pair => older_pairs.has(pair)).map(pair => Knot { kite, hold, pair })
 }
@@ -61,6 +68,8 @@ pub fn unfrayed(knots: [Knot], letter: u8) -> List<Knot> {
     is_spared = knot.pair.first != letter and knot.pair.second != letter
     result.has(knot) == (knots.has(knot) and is_spared)
   }
+
+  claim if knots.all_distinct(knot => knot) { result.all_distinct(knot => knot) }
 
   knots.filter(knot => not knot.pair.has(letter))
 }

@@ -1,5 +1,6 @@
 // What's read back from saved text, and what's refused.
 import json
+import ./knots { Knot, Pair }
 import ./samples { Visits, make_visit, march, mouse_and_self }
 import ./tree { Tree }
 
@@ -60,4 +61,12 @@ test "a tree outlives its words' places in the word list" {
   tail = each("SEZ", "SEAAAAA")
   saved = json.encode(mouse_and_self()).replace("SELF", tail)
   expect json.try_decode<Tree>(saved) is some(grown) and grown.kites[1].word == tail
+}
+
+test "a save is refused if a knot is doubled, doubled from its other end, or tied to its own kite" {
+  (kite, other) = each((1, 0), (0, 1), (1, 1))
+  var saved = mouse_and_self().stand_in()
+  expect json.try_decode<Tree>(json.encode(saved)) is not none
+  saved.knots.push(Knot { kite, hold: :kite(other), pair: Pair { first: 'S', second: 'E' } })
+  expect json.try_decode<Tree>(json.encode(saved)) is none
 }

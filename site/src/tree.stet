@@ -44,6 +44,10 @@ pub type Tree {
   claim every kite in @kites { dictionary.fits_tail(kite.word) }
   // A knot's pair is in both of the words that it joins.
   claim every knot in @knots { is_shared(@kites, knot) }
+  // No knot is there twice.
+  claim @knots.all_distinct(knot => knot)
+  // Nor is one there again from its other end, or tied from a kite to itself.
+  claim every knot in @knots { knot.is_from_younger() }
 
 fn is_up(kites: [Kite], number: Size) -> Bool { number < kites.size and kites[number].is_up() }
 
@@ -103,12 +107,23 @@ pub fn Tree.knots_for(self, word: Str) -> List<Knot> {
       == (knot.kite == @kites.size and has_pair(word, knot.pair) and can_be_caught(@kites, knot))
   }
 
+  claim result.all_distinct(knot => knot)
+
   var caught = List<Knot>()
   for branch in Branch.all {
     caught.append(knots_between(@kites.size, word, :branch(branch), branch.word))
   }
 
   for number, kite in @kites {
+    invariant caught.all_distinct(knot => knot)
+    invariant every knot in caught {
+      if knot.hold is :kite(older) { older < number }
+    }
+
+    invariant every knot in caught {
+      knot.kite == @kites.size and has_pair(word, knot.pair) and can_be_caught(@kites, knot)
+    }
+
     if kite.is_up() {
       caught.append(knots_between(@kites.size, word, :kite(number), kite.word))
     }
@@ -153,6 +168,7 @@ pub fn Tree.fly(edit self, word: Str) fails Refusal {
   if @refusal(word) is some(refusal) { fail refusal }
   caught = @knots_for(word)
   proof support.joining(@knots, caught, @kites.size)
+  proof support.support_takes_a_knot(@knots + caught)
   @knots.append(caught)
   @kites.push(Kite { word, flown_on: @today })
 }
@@ -245,6 +261,7 @@ pub Tree is StandIn {
     is_sound = has_one_a_day(kites)
       and kites.all(kite => dictionary.fits_tail(kite.word))
       and knots.all(knot => are_ends_up(kites, knot) and could_be_tied(kites, knot))
+      and Set.of(knots).size == knots.size
       and every number in 0..kites.size { kites[number].is_up() == held.has(number) }
     if is_sound { Tree { today, kites, knots, blown } } else { none }
   }
@@ -254,7 +271,7 @@ fn could_be_tied(kites: [Kite], knot: Knot) -> Bool {
   kite = kites.get(knot.kite) else return false
   pairs_of(kite.word).has(knot.pair) and match knot.hold {
     :branch(branch) => pairs_of(branch.word).has(knot.pair)
-    :kite(older) => older < kites.size and pairs_of(kites[older].word).has(knot.pair)
+    :kite(older) => older < knot.kite and pairs_of(kites[older].word).has(knot.pair)
   }
 }
 

@@ -73,12 +73,31 @@ test "a clock that was years fast doesn't lock the tree" {
 // has blown since the younger word was flown.
 data ModelTail { word: Text, is_ribbon: Bool = false, winds_since: Text = "" }
 
-fn model_is_tied(older: ModelTail, younger: ModelTail) -> Bool {
-  any at in 2..=younger.word.size {
+fn model_pairs(older: ModelTail, younger: ModelTail) -> Set<Text> {
+  var whole = Set<Text>()
+  for at in 2..=younger.word.size {
     pair = younger.word.bytes[at - 2..at]
-    older.word.bytes.contains(pair)
-      and not pair.any(letter => younger.winds_since.bytes.has(letter))
+    is_frayed = pair.any(letter => younger.winds_since.bytes.has(letter))
+    if older.word.bytes.contains(pair) and not is_frayed { whole.add(pair.utf8_lossy()) }
   }
+
+  whole
+}
+
+fn model_is_tied(older: ModelTail, younger: ModelTail) -> Bool {
+  model_pairs(older, younger).size > 0
+}
+
+fn model_ties(tails: [ModelTail]) -> List<Text> {
+  var found = List<Text>()
+  for at, younger in tails {
+    if younger.is_ribbon { continue }
+    for older in tails[..at] {
+      for pair in model_pairs(older, younger) { found.push("{younger.word} {pair} {older.word}") }
+    }
+  }
+
+  found
 }
 
 fn model_night(take tails: List<ModelTail>, wind: u8) -> List<ModelTail> {
@@ -124,5 +143,6 @@ test "the tree matches a model through any visits" (visits: List<(Gap, u8)>) {
     tree.visit(today + gap)
     if gap > 0 and blown.add(today) { model = model_night(model, almanac.wind_on(today)) }
     expect words_up(tree) == model[5..].map(staying => staying.word)
+    expect ties(tree) == model_ties(model)
   }
 }

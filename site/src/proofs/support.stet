@@ -23,6 +23,14 @@ pub proof fn more_knots_hold_more(fewer: [Knot], more: [Knot]) {
   }
 }
 
+pub proof fn support_takes_a_knot(knots: [Knot]) {
+  claim every kite: Size {
+    if is_supported(knots, kite) {
+      any knot in knots { knot.kite == kite or knot.hold == :kite(kite) }
+    }
+  }
+}
+
 proof fn chain_supports(knots: [Knot], row: Row, kite: Size) {
   require is_chain_to(knots, row.kites, kite)
   claim is_supported(knots, kite)
