@@ -70,3 +70,9 @@ test "a save is refused if a knot is doubled, doubled from its other end, or tie
   saved.knots.push(Knot { kite, hold: :kite(other), pair: Pair { first: 'S', second: 'E' } })
   expect json.try_decode<Tree>(json.encode(saved)) is none
 }
+
+test "a save is refused if a wind blew twice, or one that never blew took a kite" {
+  (sound, damaged) = each(("[20881,", "[20881,20881,"), (`"lost_on":20883`, `"lost_on":20884`))
+  expect first_release.contains(sound)
+  expect json.try_decode<Tree>(first_release.replace(sound, damaged)) is none
+}

@@ -48,6 +48,11 @@ pub type Tree {
   claim @knots.all_distinct(knot => knot)
   // Nor is one there again from its other end, or tied from a kite to itself.
   claim every knot in @knots { knot.is_from_younger() }
+  // Each date's wind blows once, and a kite is only lost to a wind that blew.
+  claim @blown.all_distinct(day => day)
+  claim every kite in @kites {
+    if kite.lost_on is some(night) { @blown.has(night) }
+  }
 
 fn is_up(kites: [Kite], number: Size) -> Bool { number < kites.size and kites[number].is_up() }
 
@@ -197,6 +202,13 @@ pub fn Tree.visit(edit self, day: DayNumber) {
     now.word == was.word and now.flown_on == was.flown_on and (was.is_up() or now == was)
   }
 
+  // A kite that blows away is dated by the night that took it.
+  claim every number, was in old @kites {
+    if was.is_up() {
+      @kites[number].is_up() or @kites[number].lost_on == old @today
+    }
+  }
+
   if day > @today and not @blown.has(@today) {
     blow(edit @kites, edit @knots, @today)
     @blown.push(@today)
@@ -258,10 +270,13 @@ pub Tree is StandIn {
   fn from_stand_in(take saved: SavedTree) -> Tree? {
     SavedTree { today, kites, knots, blown } = take saved
     held = support.chains(knots)
+    nights = Set.of(blown)
     is_sound = has_one_a_day(kites)
       and kites.all(kite => dictionary.fits_tail(kite.word))
       and knots.all(knot => are_ends_up(kites, knot) and could_be_tied(kites, knot))
       and Set.of(knots).size == knots.size
+      and nights.size == blown.size
+      and kites.all(kite => if kite.lost_on is some(night) { nights.has(night) } else { true })
       and every number in 0..kites.size { kites[number].is_up() == held.has(number) }
     if is_sound { Tree { today, kites, knots, blown } } else { none }
   }
