@@ -8,7 +8,13 @@ import ./help { Help }
 import ./keepsake
 import ./kite_card { KiteCard }
 import ./play
+import ./practice
 import ./scene { Scene }
+
+// No handler can replace the visitor's own tree. It's only written by `keepsake.save`, which lets
+// it do nothing but grow, and only today's visit and today's kite go through there.
+claim never uses Storage.set except [keepsake.save, practice.save, practice.start_over]
+claim never uses keepsake.save except [keepsake.visit_today, keepsake.fly]
 
 view Page() {
   <main

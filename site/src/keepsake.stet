@@ -21,17 +21,23 @@ fn read_calendar() -> DayNumber {
 }
 
 pub fn visit_today() {
+  claim never uses Tree.fly
+
   today = read_calendar()
   @calendar_day = today
   if @store.is_unreadable { @was_unreadable = true }
-  @store.change(saved => saved.visit(today))
+  save((edit saved) => saved.visit(today))
 }
 
 // Does nothing if midnight has passed since the word was spelled.
 pub fn fly(word: Str) {
+  claim never uses Tree.visit
+
   @calendar_day = read_calendar()
-  if not @is_out_of_date { @store.change(saved => saved.fly(word)) }
+  if not @is_out_of_date { save((edit saved) => saved.fly(word)) }
 }
+
+fn save<E>(change: pure fn(edit Tree) fails E) { @store.change(saved => saved.grow(change)) }
 
 task check_calendar_regularly {
   loop {

@@ -16,11 +16,13 @@ pub fn plant_if_new() {
   if @store.found is none { play_days(head_start) }
 }
 
-pub fn fly(word: Str) { @store.change(saved => saved.fly(word)) }
+pub fn fly(word: Str) { save((edit saved) => saved.fly(word)) }
 
-pub fn pass_night() { @store.change(saved => saved.visit(saved.today + 1)) }
+pub fn pass_night() { save((edit saved) => saved.visit(saved.today + 1)) }
 
-pub fn play_days(days: Int) { @store.change(saved => outlook.play_days(edit saved, days)) }
+pub fn play_days(days: Int) { save((edit saved) => outlook.play_days(edit saved, days)) }
 
 // The calendar goes on, so that each fresh start has new racks.
 pub fn start_over() { @store.set(Tree(@current.today + 1)) }
+
+fn save<E>(change: pure fn(edit Tree) fails E) { @store.change(change) }

@@ -54,6 +54,21 @@ pub type Tree {
     if kite.lost_on is some(night) { @blown.has(night) }
   }
 
+  // Nothing that happens to a tree undoes its past.
+  claim every method { @has_grown_from(old self) }
+
+// Every earlier kite keeps its word and its date, one that was lost stays lost, and no wind is
+// forgotten. Kites and knots only go when a wind blows.
+pub spec fn Tree.has_grown_from(self, earlier: Tree) -> Bool {
+  keeps_album = earlier.kites.size <= @kites.size and every number, was in earlier.kites {
+    now = @kites[number]
+    now.word == was.word and now.flown_on == was.flown_on and (was.is_up() or now == was)
+  }
+
+  is_undamaged = earlier.kites.is_prefix_of(@kites) and earlier.knots.is_prefix_of(@knots)
+  keeps_album and earlier.blown.is_prefix_of(@blown) and (is_undamaged or @blown != earlier.blown)
+}
+
 fn is_up(kites: [Kite], number: Size) -> Bool { number < kites.size and kites[number].is_up() }
 
 fn are_ends_up(kites: [Kite], knot: Knot) -> Bool {
@@ -234,6 +249,10 @@ fn blow(edit kites: List<Kite>, edit knots: List<Knot>, night: DayNumber) {
   knots = whole.filter(knot => held.has(knot.kite))
   proof support.loose_knots_hold_nothing(whole, knots)
 }
+
+// Makes any change at all. But as a method it has to keep `has_grown_from`, which is then proved of
+// each change that the page passes to it.
+pub fn Tree.grow<E>(edit self, change: pure fn(edit Tree) fails E) { change(edit self) }
 
 fn visited(tree: Tree, day: DayNumber) -> Tree {
   var later = copy tree
