@@ -7,13 +7,20 @@ import ./tree { Tree }
 const first_day = 11_414
 const head_start = 11
 
+// December 31, 8999. Only a damaged save gets later than this, and the calendar ends in 9999.
+const last_day = 2_567_654
+
 live store = storage.slot("practice", Tree(first_day))
 
 pub live current = @store.value
 
 // The first practice tree has been growing for a while, so that there's something to save.
 pub fn plant_if_new() {
-  if @store.found is none { play_days(head_start) }
+  if @store.found is some(found) and found.today <= last_day { return }
+  save((edit saved) => {
+    saved = Tree(first_day)
+    outlook.play_days(edit saved, head_start)
+  })
 }
 
 pub fn fly(word: Str) { save((edit saved) => saved.fly(word)) }

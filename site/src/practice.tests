@@ -1,5 +1,7 @@
+import json
 import test_tabs { css, open_tab, wait }
 import ./samples { mouse_and_self }
+import ./tree { Tree }
 import ./visits { kites_drawn, open_with, text_of }
 
 with test_tabs
@@ -41,4 +43,13 @@ test "practice leaves the visitor's own tree alone" {
   for button in ["Hint", "Next day", "Grow a week", "Start over", "My tree"] { tab.click(button) }
   expect tab.stored(:local, "tree") == saved and kites_drawn(tab) == ["MOUSE", "SELF"]
   expect not tab.is_visible("Next day")
+}
+
+test "a damaged practice tree is planted again, even if it's only dated at the calendar's end" {
+  damaged: Text = each("scribble", json.encode(Tree(2_932_896)))
+  tab = open_with(mouse_and_self())
+  tab.store(:local, "practice", damaged)
+  for button in ["Practice", "Next day"] { tab.click(button) }
+  expect text_of(tab, "#day") == "Saturday, practice day 13"
+  expect tab.stored(:local, "tree") == json.encode(mouse_and_self())
 }

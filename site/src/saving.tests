@@ -1,6 +1,8 @@
 // What's read back from saved text, and what's refused.
 import json
+import ./chain
 import ./knots { Knot, Pair }
+import ./picture { Picture }
 import ./samples { Visits, make_visit, march, mouse_and_self }
 import ./tree { Tree }
 
@@ -75,4 +77,23 @@ test "a save is refused if a wind blew twice, or one that never blew took a kite
   (sound, damaged) = each(("[20881,", "[20881,20881,"), (`"lost_on":20883`, `"lost_on":20884`))
   expect first_release.contains(sound)
   expect json.try_decode<Tree>(first_release.replace(sound, damaged)) is none
+}
+
+test "a save with any one character changed is refused, or else can be drawn" {
+  var accepted = 0
+  for stray in "0149Ae".bytes {
+    for at in 0..first_release.size {
+      var damaged = concat([first_release])
+      if damaged[at] == stray { continue }
+      damaged[at] = stray
+      grown = json.try_decode<Tree>(damaged.utf8_lossy()) else continue
+      accepted += 1
+      expect Picture(grown, "").threads.size == grown.knots.size
+      for number, kite in grown.kites {
+        expect chain.links_from(grown.knots, number).is_empty() != kite.is_up()
+      }
+    }
+  }
+
+  expect accepted > 0
 }
