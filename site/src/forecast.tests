@@ -1,3 +1,4 @@
+import json
 import test_tabs { css }
 import ./samples { lone_mouse, mouse_and_self }
 import ./visits { come_back, open_with, text_of }
@@ -54,4 +55,14 @@ test "letters that aren't a word promise nothing" {
 test "kites that no word can save are listed with no lifeline" {
   tab = open_with(mouse_and_self())
   expect tab.texts(css(".risks li")) == ["MOUSE goes tonight", "SELF goes tonight"]
+}
+
+test "when the clock is put back, a night whose wind has blown is shown as calm" {
+  tab = open_with(lone_mouse())
+  tab.store(:local, "tree", json.encode(mouse_and_self()))
+  tab.reload()
+  expect text_of(tab, "#day") == "Friday, March 5, 2027" and tab.is_visible("SELF is in the tree.")
+  expect text_of(tab, ".night b") == "–MQZPAHB"
+  expect text_of(tab, "#night") == "It will be calm tonight, since that wind has blown already."
+  expect text_of(tab, ".night:nth-child(2) .toll") == "−2"
 }

@@ -1,4 +1,4 @@
-import ./samples { lone_mouse, march, mouse_and_self }
+import ./samples { Visits, chosen_word, lone_mouse, make_visit, march, mouse_and_self }
 
 test "the outlook counts each night's knots and kites" {
   nights = Outlook(mouse_and_self()).nights
@@ -31,17 +31,57 @@ test "the strongest word saves a kite if it can" {
   expect word.contains("SE") and Outlook(lone_mouse(), word).last_night_of(0) != 1
 }
 
-test "the forecast comes true" {
-  var tree = Tree(march(each(1, 30, 77, 200, 365)))
-  play_days(edit tree, 12)
-  for night in Outlook(tree).nights {
-    day = copy tree.today
-    tree.visit(day + 1)
-    expect night.kites_lost.all(kite => tree.kites[kite].lost_on == day)
-    expect night.kites_lost.size == tree.kites.count(kite => kite.lost_on == day)
+// Visits the tree on each day of the forecast, and checks every figure against what happens.
+fn expect_to_come_true(week: Outlook, take tree: Tree) {
+  expect week.nights.size == 8
+  for night in week.nights {
+    evening = copy tree
+    tree.visit(evening.today + 1)
+    did_blow = tree.blown.size > evening.blown.size
+    letter = almanac.wind_on(evening.today)
+    expect night.wind == if did_blow { some(letter) } else { none }
+    expect night.knots_frayed
+      == evening.knots.count(knot => did_blow and knot.pair.text().bytes.has(letter))
+
+    lost = List
+      .filled_by(tree.kites.size, kite => Size(kite))
+      .filter(kite => evening.kites[kite].is_up() and not tree.kites[kite].is_up())
+    expect night.kites_lost == lost
+    expect lost.all(kite => tree.kites[kite].lost_on == evening.today)
+    if did_blow {
+      expect lost.size == tree.kites.count(kite => kite.lost_on == evening.today)
+    }
+
     expect night.kites_left == tree.kites.count(kite => kite.is_up())
     expect night.knots_left == tree.knots.size
   }
+}
+
+test "the forecast comes true" {
+  var tree = Tree(march(each(1, 30, 77, 200, 365)))
+  play_days(edit tree, 12)
+  expect_to_come_true(Outlook(tree), tree)
+}
+
+test "the forecast comes true after any visits, with a draft or none" (visits: Visits, draft: u8) {
+  var tree = lone_mouse()
+  for visit in visits {
+    make_visit(edit tree, visit)
+    expect_to_come_true(Outlook(tree), tree)
+    if chosen_word(tree, draft) is some(word) {
+      var with_draft = copy tree
+      with_draft.fly(word)
+      expect_to_come_true(Outlook(tree, word), with_draft)
+    }
+  }
+}
+
+test "a draft is safe from a wind that blew before the clock was put back" {
+  var tree = Tree(march(6))
+  tree.visit(march(7))
+  tree.visit(march(4))
+  expect Outlook(Tree(march(4)), "MOUSE").last_night_of(0) == 2
+  expect Outlook(tree, "MOUSE").last_night_of(0) is none
 }
 
 test "a pair that frays too soon is no lifeline, even in a word that helps by another" {
