@@ -62,6 +62,10 @@ pub fn knots_between(kite: Size, word: Str, hold: Hold, older: Str) -> List<Knot
   pairs_of(word).filter(pair => older_pairs.has(pair)).map(pair => Knot { kite, hold, pair })
 }
 
+pub spec fn spared_by(knots: [Knot], letter: u8) -> [Knot] {
+  knots.filter(knot => knot.pair.first != letter and knot.pair.second != letter)
+}
+
 // The knots that are still whole after a wind that frays `letter`.
 pub fn unfrayed(knots: [Knot], letter: u8) -> List<Knot> {
   claim every knot: Knot {
@@ -69,6 +73,7 @@ pub fn unfrayed(knots: [Knot], letter: u8) -> List<Knot> {
     result.has(knot) == (knots.has(knot) and is_spared)
   }
 
+  claim result == spared_by(knots, letter)
   claim if knots.all_distinct(knot => knot) { result.all_distinct(knot => knot) }
 
   knots.filter(knot => not knot.pair.has(letter))

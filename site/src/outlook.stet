@@ -1,8 +1,11 @@
 // What the announced winds will do to a tree that's visited daily, if no more kites are added.
+import time { DayNumber }
 import ./almanac
-import ./knots { Pair, pairs_of, unfrayed }
-import ./support
-import ./tree { Tree }
+import ./knots { Knot, Pair, pairs_of, spared_by, unfrayed }
+import ./support { held_knots, is_supported }
+import ./tree { Kite, Tree }
+
+part proofs/outlook
 
 pub const days_ahead = 7
 
@@ -20,28 +23,45 @@ pub data Outlook { nights: List<Night> }
 
 // With a `word`, it's the outlook once that has been flown.
 pub fn Outlook.new(tree: Tree, word: Str = "") -> Outlook {
-  var whole = tree.knots + tree.knots_for(word)
+  Outlook { nights: nights_ahead(tree.knots + tree.knots_for(word), tree.today, tree.blown) }
+}
+
+fn nights_ahead(knots: [Knot], today: DayNumber, blown: [DayNumber]) -> List<Night> {
+  claim result.size == 8
+  claim every ahead, night in result { is_forecast(night, knots, today, blown, ahead) }
+
+  var whole = knots.list()
   var up = support.chains(whole).keys().sorted()
   var nights = List<Night>()
-  for ahead in 0..=days_ahead {
-    day = tree.today + ahead
-    wind = if tree.blown.any(past => past == day) { none } else { some(almanac.wind_on(day)) }
-    spared = if wind is some(letter) { unfrayed(whole, letter) } else { copy whole }
-    knots_frayed = whole.size - spared.size
-    held = support.chains(spared)
-    kites_lost = up.filter(kite => not held.has(kite))
-    up.retain(kite => held.has(kite))
-    whole = spared.filter(knot => held.has(knot.kite))
-    nights.push(Night {
-      wind,
-      knots_frayed,
-      knots_left: whole.size,
-      kites_lost,
-      kites_left: up.size,
-    })
+  for ahead in 0..days_ahead + 1 {
+    invariant whole == knots_after(knots, today, blown, ahead) and lists_held(up, whole)
+    invariant nights.size == ahead
+    invariant every at, night in nights { is_forecast(night, knots, today, blown, at) }
+
+    nights.push(pass_night(edit whole, edit up, wind_due(blown, today + ahead)))
   }
 
-  Outlook { nights }
+  nights
+}
+
+fn wind_due(blown: [DayNumber], day: Int) -> u8? {
+  if blown.any(past => past == day) { none } else { some(almanac.wind_on(day)) }
+}
+
+fn pass_night(edit whole: List<Knot>, edit up: List<Size>, wind: u8?) -> Night {
+  proved require lists_held(up, whole)
+  claim whole == held_knots(spared(old whole, wind)) and lists_held(up, whole)
+  claim result.wind == wind and counts_damage(result, old whole, whole)
+
+  left = if wind is some(letter) { unfrayed(whole, letter) } else { copy whole }
+  knots_frayed = whole.size - left.size
+  held = support.chains(left)
+  kites_lost = up.filter(kite => not held.has(kite))
+  up.retain(kite => held.has(kite))
+  proof support.more_knots_hold_more(left, whole)
+  whole = left.filter(knot => held.has(knot.kite))
+  proof support.loose_knots_hold_nothing(left, whole)
+  Night { wind, knots_frayed, knots_left: whole.size, kites_lost, kites_left: up.size }
 }
 
 // The night on which the kite blows away, where 0 is tonight, or none if it lasts the week.
@@ -100,4 +120,67 @@ pub fn play_days(edit tree: Tree, days: Int) {
 
     tree.visit(tree.today + 1)
   }
+}
+
+spec fn has_up(tree: Tree, kite: Size) -> Bool {
+  kite < tree.kites.size and tree.kites[kite].is_up()
+}
+
+// Whether every figure of the night is true of a real tree, as it is before that night and after.
+spec fn came_true(night: Night, evening: Tree, morning: Tree) -> Bool {
+  did_blow = not evening.blown.has(evening.today)
+  letter = almanac.wind_on(evening.today)
+  are_losses_right = night.kites_lost.all_distinct(kite => kite) and every kite: Size {
+    night.kites_lost.has(kite) == (has_up(evening, kite) and not has_up(morning, kite))
+  }
+
+  night.wind == (if did_blow { some(letter) } else { none })
+    and night.knots_frayed == evening.knots.count(knot => did_blow and knot.pair.has(letter))
+    and night.knots_left == morning.knots.size
+    and night.kites_left == morning.kites.count(kite => kite.is_up())
+    and are_losses_right
+}
+
+// The tree after a visit on each of the next `days`, with no more kites.
+fn after_days(tree: Tree, days: Size) -> Tree {
+  claim result.today == tree.today + days
+  claim result.knots == knots_after(tree.knots, tree.today, tree.blown, days)
+  claim result.blown.has(result.today) == tree.blown.has(result.today)
+
+  var later = copy tree
+  for passed in 0..days {
+    invariant later.today == tree.today + passed
+    invariant later.knots == knots_after(tree.knots, tree.today, tree.blown, passed)
+    invariant every night: DayNumber {
+      if night >= later.today { later.blown.has(night) == tree.blown.has(night) }
+    }
+
+    proof all_knots_are_held(later)
+    later.visit(later.today + 1)
+  }
+
+  later
+}
+
+// Each night of the forecast comes true, whatever the tree's past.
+pub proof fn forecast_comes_true(tree: Tree, ahead: Size) {
+  require ahead <= 7 and Outlook(tree) returns _
+  require after_days(tree, ahead) returns _ and after_days(tree, ahead + 1) returns _
+  claim came_true(Outlook(tree).nights[ahead], after_days(tree, ahead), after_days(tree, ahead + 1))
+
+  (evening, morning) = (after_days(tree, ahead), after_days(tree, ahead + 1))
+  no_draft_ties_no_knots(tree)
+  kites_left_are_up(Outlook(tree).nights[ahead], evening, morning)
+}
+
+fn with_kite(tree: Tree, word: Str) -> Tree {
+  var later = copy tree
+  later.fly(word)
+  later
+}
+
+// A draft's forecast is the one that the tree has once it's flown, so it comes true too.
+pub proof fn draft_is_forecast_as_flown(tree: Tree, word: Str) {
+  require tree.refusal(word) is none
+  claim Outlook(tree, word) == Outlook(with_kite(tree, word))
 }

@@ -29,6 +29,10 @@ pub spec fn is_supported(knots: [Knot], kite: Size) -> Bool {
   any row: Row { is_chain_to(knots, row.kites, kite) }
 }
 
+pub spec fn held_knots(knots: [Knot]) -> [Knot] {
+  knots.filter(knot => is_supported(knots, knot.kite))
+}
+
 // Finds a chain for each kite that has one.
 pub fn chains(knots: [Knot]) -> Map<Size, List<Size>> {
   claim every kite, chain in result { is_chain_to(knots, chain, kite) }

@@ -5,7 +5,7 @@ import time { DayNumber }
 import ./almanac
 import ./dictionary
 import ./knots { Branch, Hold, Knot, Pair, has_pair, knots_between, pairs_of, unfrayed }
-import ./support { is_supported }
+import ./support { held_knots, is_supported }
 
 pub data Kite is Json {
   word: Text,
@@ -210,6 +210,8 @@ pub fn Tree.visit(edit self, day: DayNumber) {
         @knots.has(knot) == (whole.has(knot) and is_supported(whole, knot.kite))
       }
   }
+
+  claim if does_wind_blow { @knots == held_knots(whole) }
 
   // The album never loses or rewrites a kite.
   claim @kites.size == (old @kites).size and every number in 0..@kites.size {
