@@ -128,6 +128,24 @@ test "a tab that missed another's kite can't fly a second" {
   expect kites_drawn(tab) == ["MOUSE", "SELF"]
 }
 
+test "a tab that missed another's kite keeps it when it begins the next day" {
+  tab = open_with(lone_mouse())
+  var elsewhere = lone_mouse()
+  elsewhere.fly("SELF")
+  wait(24h)
+  tab.store(:local, "tree", json.encode(elsewhere), is_heard: false)
+  tab.click("Begin the day")
+  expect tab.stored(:local, "tree") == json.encode(mouse_and_self())
+}
+
+test "a kite that can't be saved is reported, and leaves the last save whole" {
+  tab = open_with(lone_mouse())
+  tab.set_storage_full(true)
+  fly(tab, "seal")
+  expect tab.has_text(role(:alert), "couldn't be saved")
+  expect tab.stored(:local, "tree") == json.encode(lone_mouse())
+}
+
 test "a word that's spelled before midnight can't be flown after it" {
   tab = open_with(lone_mouse())
   wait(15h - 10s)

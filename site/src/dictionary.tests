@@ -15,6 +15,8 @@ test "the list is in order, and has only capitals" {
   for i in 1..words.size { expect words[i - 1] < words[i] }
 }
 
+test "every word in the list can be looked up" { expect words.filter(word => not has(word)) == [] }
+
 test "the commonest words are there" {
   common = """
     THE AND THAT HAVE FOR NOT WITH YOU THIS BUT HIS FROM THEY SAY HER SHE WILL ONE ALL WOULD THERE

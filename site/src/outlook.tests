@@ -76,6 +76,21 @@ test "the forecast comes true after any visits, with a draft or none" (visits: V
   }
 }
 
+// The page says "caught!" of any kite whose last night the draft changes.
+test "a draft never makes a kite go sooner" (visits: Visits, draft: u8) {
+  var tree = lone_mouse()
+  for visit in visits {
+    make_visit(edit tree, visit)
+    word = chosen_word(tree, draft) else continue
+    (without, with_draft) = (Outlook(tree), Outlook(tree, word))
+    for kite in 0..tree.kites.size {
+      if with_draft.last_night_of(kite) is some(night) {
+        expect without.last_night_of(kite) is some(unhelped) and unhelped <= night
+      }
+    }
+  }
+}
+
 test "a draft is safe from a wind that blew before the clock was put back" {
   var tree = Tree(march(6))
   tree.visit(march(7))

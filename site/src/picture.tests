@@ -1,4 +1,4 @@
-import ./samples { lone_mouse }
+import ./samples { Visits, lone_mouse, make_visit }
 
 test "a draft's threads run from its pairs to the same pairs on older words" {
   drawn = Picture(lone_mouse(), "SEAL")
@@ -22,4 +22,14 @@ test "there's no draft once today's kite is up" {
   var grown = lone_mouse()
   grown.fly("SEAL")
   expect Picture(grown, "SELF").kites.map(hung => hung.kite.word) == ["MOUSE", "SEAL"]
+}
+
+test "after any visits, each kite that's up and each knot is drawn once" (visits: Visits) {
+  var grown = lone_mouse()
+  for visit in visits { make_visit(edit grown, visit) }
+
+  drawn = Picture(grown, "")
+  hanging = drawn.kites.filter(hung => hung.kite.is_up() and not hung.is_draft)
+  expect hanging.map(hung => hung.kite) == grown.kites.filter(kite => kite.is_up())
+  expect drawn.threads.map(thread => thread.knot) == grown.knots
 }
