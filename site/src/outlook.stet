@@ -174,6 +174,13 @@ pub proof fn forecast_comes_true(tree: Tree, ahead: Size) {
 }
 
 fn with_kite(tree: Tree, word: Str) -> Tree {
+  claim succeeds == (tree.refusal(word) is none)
+  claim if succeeds {
+    result.knots == tree.knots + tree.knots_for(word)
+      and result.today == tree.today
+      and result.blown == tree.blown
+  }
+
   var later = copy tree
   later.fly(word)
   later
@@ -183,4 +190,6 @@ fn with_kite(tree: Tree, word: Str) -> Tree {
 pub proof fn draft_is_forecast_as_flown(tree: Tree, word: Str) {
   require tree.refusal(word) is none
   claim Outlook(tree, word) == Outlook(with_kite(tree, word))
+
+  if with_kite(tree, word) returns flown { no_draft_ties_no_knots(flown) }
 }
