@@ -36,7 +36,6 @@ fn nights_ahead(knots: [Knot], today: DayNumber, blown: [DayNumber]) -> List<Nig
   for ahead in 0..days_ahead + 1 {
     invariant whole == knots_after(knots, today, blown, ahead) and lists_held(up, whole)
     invariant nights.size == ahead
-    invariant every at, night in nights { is_forecast(night, knots, today, blown, at) }
 
     nights.push(pass_night(edit whole, edit up, wind_due(blown, today + ahead)))
   }

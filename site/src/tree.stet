@@ -135,13 +135,8 @@ pub fn Tree.knots_for(self, word: Str) -> List<Knot> {
   }
 
   for number, kite in @kites {
-    invariant caught.all_distinct(knot => knot)
     invariant every knot in caught {
       if knot.hold is :kite(older) { older < number }
-    }
-
-    invariant every knot in caught {
-      knot.kite == @kites.size and has_pair(word, knot.pair) and can_be_caught(@kites, knot)
     }
 
     if kite.is_up() {

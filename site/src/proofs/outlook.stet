@@ -63,7 +63,6 @@ proof fn counts_kites_up(up: [Size], kites: [Kite]) {
   if kites.size > 0 {
     last = kites.size - 1
     if up.find(last) is some(at) {
-      distinct_without(up, at, kite => kite)
       counts_kites_up(up.without(at), kites[..last])
     } else {
       counts_kites_up(up, kites[..last])
