@@ -1,7 +1,7 @@
 import json
 import test_tabs { css, open_blank_tab, open_tab, role, wait }
 import ./samples { lone_mouse, mouse_and_self }
-import ./visits { come_back, fly, kites_drawn, open_with, text_of }
+import ./visits { come_back, fly, kites_drawn, open_with, text_of, travel_west }
 
 with test_tabs
 
@@ -163,6 +163,16 @@ test "the date is the visitor's own" {
   tab.set_time_zone("Pacific/Honolulu")
   tab.visit("/")
   expect text_of(tab, "#day") == "Sunday, February 28, 2027"
+}
+
+test "back on the date of a kite that has blown away, the page says that it has gone" {
+  home = open_with(mouse_and_self())
+  fly(home, "elf")
+  wait(16h)
+  home.reload()
+  tab = travel_west(home)
+  expect text_of(tab, "#day") == "Saturday, March 6, 2027" and kites_drawn(tab) == []
+  expect text_of(tab, ".note strong") == "ELF has blown away." and tab.count(css(".tile")) == 0
 }
 
 test "the morning shows the wind once, and says what it took" {

@@ -19,6 +19,15 @@ pub fn come_back(tab: BrowserTab, days: Int) -> BrowserTab {
   open_tab("/")
 }
 
+// Opens the page again five hours to the west, where it may still be yesterday.
+pub fn travel_west(tab: BrowserTab) -> BrowserTab {
+  tab.close()
+  abroad = open_blank_tab()
+  abroad.set_time_zone("America/New_York")
+  abroad.visit("/")
+  abroad
+}
+
 pub fn fly(tab: BrowserTab, word: Str) {
   tab.type("Today’s word", word)
   tab.click("Fly this kite")
