@@ -1,7 +1,8 @@
 import json
 import test_tabs { css, open_blank_tab, open_tab, role, wait }
-import ./samples { lone_mouse, mouse_and_self }
-import ./visits { come_back, fly, kites_drawn, open_with, text_of, travel_west }
+import ./samples { Visit, lone_mouse, make_visit, march, mouse_and_self }
+import ./tree { Tree }
+import ./visits { come_back, fly, kites_drawn, open_on, open_with, text_of, travel_west }
 
 with test_tabs
 
@@ -173,6 +174,20 @@ test "back on the date of a kite that has blown away, the page says that it has 
   tab = travel_west(home)
   expect text_of(tab, "#day") == "Saturday, March 6, 2027" and kites_drawn(tab) == []
   expect text_of(tab, ".note strong") == "ELF has blown away." and tab.count(css(".tile")) == 0
+}
+
+test "on whichever date the clock is put back to, the desk and the picture agree about its kite" {
+  var grown = Tree(march(1))
+  for choice in 0..12 {
+    make_visit(edit grown, Visit { choice: u8(choice), gap: :next_day })
+  }
+
+  expect grown.kites.any(kite => kite.is_up()) and not grown.kites.all(kite => kite.is_up())
+
+  kite = grown.kites[each(0..12)]
+  tab = open_on(kite.flown_on, grown)
+  fate = if kites_drawn(tab).has(kite.word) { "is in the tree" } else { "has blown away" }
+  expect text_of(tab, ".note strong") == "{kite.word} {fate}."
 }
 
 test "the morning shows the wind once, and says what it took" {

@@ -5,9 +5,11 @@ import ./samples { march }
 import ./tree { Tree }
 
 // Opens the page on the tree's own day, with that tree saved.
-pub fn open_with(saved: Tree) -> BrowserTab {
+pub fn open_with(saved: Tree) -> BrowserTab { open_on(saved.today, saved) }
+
+pub fn open_on(day: Int, saved: Tree) -> BrowserTab {
   tab = open_blank_tab()
-  wait(24h * (saved.today - march(1)))
+  wait(24h * (day - march(1)))
   tab.store(:local, "tree", json.encode(saved))
   tab.visit("/")
   tab
