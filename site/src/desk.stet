@@ -29,10 +29,12 @@ pub view Desk() {
       </div>
     } else if play.tree.todays_kite() is some(number) {
       kite = play.tree.kites[number]
+      // Today's kite can only have gone already if the clock was put back.
+      fate = if kite.is_up() { "is in the tree" } else { "has blown away" }
       <div class="note" role="status">
         <KiteIcon word={kite.word} day={kite.flown_on} size={64}/>
         <p>
-          <strong>"{kite.word} is in the tree."</strong>
+          <strong>"{kite.word} {fate}."</strong>
           match play.mode {
             :own => " Come back tomorrow for a new rack."
             :practice => " Go on to the next day when you like."
