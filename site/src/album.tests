@@ -1,6 +1,6 @@
-import test_tabs { css, open_tab, role }
-import ./samples { mouse_and_self }
-import ./visits { come_back, fly, open_with }
+import test_tabs { css, open_tab, role, wait }
+import ./samples { lone_mouse, mouse_and_self }
+import ./visits { come_back, fly, open_with, travel_west }
 
 with test_tabs
 
@@ -15,6 +15,23 @@ test "the album keeps every kite, and counts no wind for days away" {
     "SELF Mar 5, 2027 Blew away Mar 6 1",
     "MOUSE Mar 4, 2027 Blew away Mar 6 2",
   ]
+}
+
+test "the album counts the winds that a kite was up for, though the date goes back" {
+  home = open_with(lone_mouse())
+  wait(16h)
+  home.reload()
+
+  // It's the 5th again. MOUSE has been through that night's wind, and SEAL never will be.
+  tab = travel_west(home)
+  fly(tab, "seal")
+  for _ in 0..2 {
+    tab.click("Album")
+    expect tab.texts(css("tbody tr"))
+      == ["SEAL Mar 5, 2027 In the tree 0", "MOUSE Mar 4, 2027 In the tree 2"]
+    wait(12h)
+    tab.reload()
+  }
 }
 
 test "an empty album says what it's for, and keys in it spell nothing" {
