@@ -20,7 +20,7 @@ fn entry_for(grown: Tree, kite: Kite) -> Entry {
   Entry {
     word: kite.word,
     flown_on: kite.flown_on,
-    winds: grown.blown.count(night => kite.flown_on <= night < until),
+    winds: grown.winds_weathered(kite),
     status: if kite.is_up() {
       "In the tree"
     } else {

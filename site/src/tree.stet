@@ -105,6 +105,12 @@ pub fn Tree.has_just_lost(self, kite: Kite) -> Bool {
   kite.lost_on is some(night) and @blown.last() == night
 }
 
+// How many winds the kite has come through. The one that took it doesn't count.
+pub fn Tree.winds_weathered(self, kite: Kite) -> Int {
+  until = kite.lost_on else @today
+  @blown.count(night => kite.flown_on <= night < until)
+}
+
 pub fn Tree.word_on(self, hold: Hold) -> Text {
   match hold {
     :branch(branch) => branch.word

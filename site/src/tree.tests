@@ -1,4 +1,4 @@
-import ./samples { lone_mouse, march, mouse_and_self }
+import ./samples { Visits, lone_mouse, make_visit, march, mouse_and_self }
 
 fn words_up(tree: Tree) -> List<Text> {
   tree.kites.filter(kite => kite.is_up()).map(kite => kite.word)
@@ -67,6 +67,20 @@ test "a clock that was years fast doesn't lock the tree" {
   tree.visit(march(1))
   tree.fly("FIN")
   expect words_up(tree) == ["FIN"]
+}
+
+test "a kite has weathered each wind that left it up, and no other" (visits: Visits) {
+  var tree = Tree(march(8)), tallies = List<Int>()
+  for visit in visits {
+    winds = tree.blown.size
+    make_visit(edit tree, visit)
+    tallies.grow_by(tree.kites.size - tallies.size, 0)
+    for number, kite in tree.kites {
+      if tree.blown.size > winds and kite.is_up() { tallies[number] += 1 }
+    }
+
+    expect tree.kites.map(kite => tree.winds_weathered(kite)) == tallies
+  }
 }
 
 // The model keeps no knots. A pair that two words share is a whole knot unless one of its letters
