@@ -18,7 +18,25 @@ test "a save from the first release still reads, with its days away and its cloc
   grown.visit(march(1))
   grown.fly("DEFINE")
   grown.visit(march(2))
-  expect json.try_decode<Tree>(first_release) == grown
+  expect json.try_decode<Tree>(first_release) == as_first_released(grown)
+}
+
+// The first release didn't save `winds_before`.
+fn as_first_released(grown: Tree) -> Tree {
+  var saved = grown.stand_in()
+  for edit kite in saved.kites { kite.winds_before = none }
+  Tree.from_stand_in(saved) else panic("the tree was refused")
+}
+
+test "the first release's kites have their winds counted, if no clock went back" (visits: Visits) {
+  var grown = mouse_and_self()
+  for visit in visits {
+    if visit.gap.days >= 0 { make_visit(edit grown, visit) }
+  }
+
+  earlier = as_first_released(grown)
+  expect earlier.kites.map(kite => earlier.winds_weathered(kite))
+    == grown.kites.map(kite => grown.winds_weathered(kite))
 }
 
 test "a tree reads back as itself after any visits" (visits: Visits) {

@@ -12,6 +12,9 @@ pub data Kite is Json {
   flown_on: DayNumber,
   // The day whose night took it.
   lost_on: DayNumber? = none,
+  // How many winds had blown before it was flown. Its date can't say, since a clock may be put
+  // back. Earlier releases didn't save this.
+  winds_before: Size? = none,
 }
 
 pub fn Kite.is_up(self) -> Bool { @lost_on is none }
@@ -107,8 +110,11 @@ pub fn Tree.has_just_lost(self, kite: Kite) -> Bool {
 
 // How many winds the kite has come through. The one that took it doesn't count.
 pub fn Tree.winds_weathered(self, kite: Kite) -> Int {
-  until = kite.lost_on else @today
-  @blown.count(night => kite.flown_on <= night < until)
+  first = kite.winds_before else @blown.find_where(night => night >= kite.flown_on) else @blown.size
+  end = @blown.find_where(night => kite.lost_on == night) else @blown.size
+
+  // A damaged `winds_before` isn't worth refusing a whole tree for, so it may be too large.
+  max(end - first, 0)
 }
 
 pub fn Tree.word_on(self, hold: Hold) -> Text {
@@ -180,7 +186,7 @@ pub fn Tree.fly(edit self, word: Str) fails Refusal {
 
   claim if fails { identical(self, old self) }
   claim if succeeds {
-    @kites == old @kites + [Kite { word, flown_on: @today }]
+    @kites == old @kites + [Kite { word, flown_on: @today, winds_before: @blown.size }]
       and @knots == old @knots + (old self).knots_for(word)
   }
 
@@ -191,7 +197,7 @@ pub fn Tree.fly(edit self, word: Str) fails Refusal {
   proof support.joining(@knots, caught, @kites.size)
   proof support.support_takes_a_knot(@knots + caught)
   @knots.append(caught)
-  @kites.push(Kite { word, flown_on: @today })
+  @kites.push(Kite { word, flown_on: @today, winds_before: @blown.size })
 }
 
 // Moves on to `day`. The only wind that blows is that of the last day that was visited, however
