@@ -1,5 +1,5 @@
 import test_tabs { css, open_tab, role, wait }
-import ./samples { lone_mouse, mouse_and_self }
+import ./samples { lone_mouse, march, mouse_and_self }
 import ./visits { come_back, fly, open_with, travel_west }
 
 with test_tabs
@@ -32,6 +32,17 @@ test "the album counts the winds that a kite was up for, though the date goes ba
     wait(12h)
     tab.reload()
   }
+}
+
+test "sorted by what became of them, a kite that was lost in March comes before one in April" {
+  var grown = mouse_and_self()
+  grown.visit(march(7))
+  grown.fly("BLAME")
+  for day in 33..60 { grown.visit(march(day)) }
+  tab = open_with(grown)
+  for button in ["Album", "Now"] { tab.click(button) }
+  expect tab.texts(css("tbody tr > :nth-child(3)"))
+    == ["Blew away Mar 6", "Blew away Mar 6", "Blew away Apr 19"]
 }
 
 test "an empty album says what it's for, and keys in it spell nothing" {
