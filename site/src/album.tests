@@ -1,5 +1,5 @@
 import test_tabs { css, open_tab, role, wait }
-import ./samples { lone_mouse, march, mouse_and_self }
+import ./samples { Visit, lone_mouse, make_visit, march, mouse_and_self }
 import ./visits { come_back, fly, open_with, travel_west }
 
 with test_tabs
@@ -70,4 +70,24 @@ test "the practice album counts days from its own start" {
   for button in ["Practice", "Start over", "Next day", "Grow a week", "Album"] { tab.click(button) }
   expect tab.texts(css("tbody tr > :nth-child(2)")).join(", ")
     == "day 8, day 7, day 6, day 5, day 4, day 3, day 2"
+}
+
+test "each column sorts by its value, over a year of visits, with the kites that are up last" {
+  var grown = Tree(march(1))
+  for choice in 0..16 {
+    make_visit(edit grown, Visit { choice: u8(choice), gap: :a_month_away })
+  }
+
+  newest_first = grown.kites.reversed()
+  tab = open_with(grown)
+  tab.click("Album")
+  for (heading, kites) in [
+    ("Kite", newest_first.sorted_by(kite => kite.word[..])),
+    ("Flown", newest_first.sorted_by(kite => kite.flown_on)),
+    ("Now", newest_first.sorted_by(kite => (kite.is_up(), kite.lost_on else 0))),
+    ("Winds weathered", newest_first.sorted_by(kite => grown.winds_weathered(kite))),
+  ] {
+    tab.click(heading)
+    expect tab.texts(css("tbody .name")) == kites.map(kite => kite.word)
+  }
 }
