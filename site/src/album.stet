@@ -4,6 +4,7 @@ import fields
 import icons { Icon }
 import locale
 import messages { DateStyle }
+import time { Date }
 import extra/data_table
 import widgets/dialog
 import ./kite_art { KiteIcon }
@@ -11,22 +12,23 @@ import ./play
 import ./tree { Kite, Tree }
 import ./wording
 
-pub data Entry { word: Text, flown_on: Int, winds: Int, status: Text }
+// A column sorts by its field and not by its text. A blank `lost_on` comes last.
+pub data Entry { word: Text, flown_on: Int, lost_on: Date?, winds: Int }
 
 pub Entry is fields.Fields
 
 fn entry_for(grown: Tree, kite: Kite) -> Entry {
-  until = kite.lost_on else grown.today
   Entry {
     word: kite.word,
     flown_on: kite.flown_on,
+    lost_on: kite.lost_on.map(night => wording.date_of(night)),
     winds: grown.winds_weathered(kite),
-    status: if kite.is_up() {
-      "In the tree"
-    } else {
-      "Blew away {day_name(until, :month_and_day)}"
-    },
   }
+}
+
+fn status(entry: Entry) -> Text {
+  night = entry.lost_on else return "In the tree"
+  "Blew away {day_name(night.day_number(), :month_and_day)}"
 }
 
 fn day_name(day: Int, style: DateStyle) -> Text {
@@ -46,7 +48,7 @@ pub view Album(on.close) {
   live columns = [
     data_table.column("word", "Kite"),
     data_table.column("flown_on", "Flown"),
-    data_table.column("status", "Now"),
+    data_table.column("lost_on", "Now"),
     data_table.column("winds", "Winds weathered", numeric: true),
   ]
   live table = data_table.table(@entries, entry => "{entry.flown_on}", @columns)
@@ -72,6 +74,7 @@ pub view Album(on.close) {
             <KiteIcon word={entry.word} day={entry.flown_on} size={34}/>{entry.word}
           </span>
           "flown_on" => "{day_name(entry.flown_on, :medium)}"
+          "lost_on" => "{status(entry)}"
           else => "{@table.cell_text(entry, field)}"
         }
       }
