@@ -37,3 +37,9 @@ test "a kite that's coming loose can be found from its row" {
   tab.click("Close")
   expect tab.count(css(".kite-card")) == 0
 }
+
+test "a kite that's found twice is still shown" {
+  tab = open_with(mouse_and_self())
+  for _ in 0..2 { tab.click("Find MOUSE") }
+  expect text_of(tab, ".chain") == "MOUSE MO MOON branch"
+}
