@@ -43,3 +43,20 @@ test "a kite that's found twice is still shown" {
   for _ in 0..2 { tab.click("Find MOUSE") }
   expect text_of(tab, ".chain") == "MOUSE MO MOON branch"
 }
+
+test "Find shows its kite whatever came before, while the picture's own kites toggle" {
+  steps = ["Find MOUSE", "Find SELF", "MOUSE", "SELF"]
+  tab = open_with(mouse_and_self())
+  var shown: Text? = none
+  for step in [steps[each(0..4)], steps[each(0..4)]] {
+    if step.strip_prefix("Find ") is some(word) {
+      tab.click(step)
+      shown = word
+    } else {
+      tab.press_in(css(".kite[aria-label={step}]"), "enter")
+      shown = if shown == step { none } else { step }
+    }
+
+    expect tab.texts(css(".chain > b:first-child")).first() == shown
+  }
+}
