@@ -39,10 +39,9 @@ task start_afresh {
   @chosen_kite = none
 }
 
-// Choosing a kite a second time lets it go.
-pub fn choose(kite: Size?) {
-  @chosen_kite = if kite == @chosen_kite { none } else { kite }
-}
+pub fn choose(kite: Size?) { @chosen_kite = kite }
+
+pub fn toggle_kite(kite: Size) { choose(if @chosen_kite == kite { none } else { kite }) }
 
 pub fn show_night(ahead: Size) { @night_shown = ahead }
 

@@ -87,9 +87,9 @@ view KiteButton(hung: HungKite) {
     tabindex="0"
     aria-label={hung.kite.word}
     aria-pressed={play.chosen_kite == hung.number}
-    on.click={play.choose(hung.number)}
-    on.keydown.enter={play.choose(hung.number)}
-    on.keydown.space.prevent={play.choose(hung.number)}
+    on.click={play.toggle_kite(hung.number)}
+    on.keydown.enter={play.toggle_kite(hung.number)}
+    on.keydown.space.prevent={play.toggle_kite(hung.number)}
   >
     <KiteInPlace hung={hung}/>
   </g>
