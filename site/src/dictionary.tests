@@ -4,6 +4,8 @@ test "stems take their endings" {
   expect has(each("BLOWING", "BLEW", "WINDIER", "BIGGEST", "BLUER", "OPENED", "SNOWED"))
 }
 
+test "more than one loch is LOCHS" { expect has("LOCHS") and not has("LOCHES") }
+
 test "misspellings, and words that don't fit a tail, are left out" {
   expect not has(each("SKYS", "KNOTED", "TIEING", "BLOWED", "OPENNED", "SNOWWED", "SEING"))
   expect not has(each("", "AT", "TANGLING", "AAA", "ZZZZ", "kite"))
