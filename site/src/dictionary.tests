@@ -6,6 +6,20 @@ test "stems take their endings" {
 
 test "more than one loch is LOCHS" { expect has("LOCHS") and not has("LOCHES") }
 
+// Most of these stems take no endings today. This is for when one is moved to nouns.txt.
+test "no plural that breaks the rules of spelling is made by them" {
+  plurals = """
+    CALF:CALVES CHILD:CHILDREN ECHO:ECHOES ELF:ELVES EPOCH:EPOCHS FEZ:FEZZES HALF:HALVES HERO:HEROES
+    LIFE:LIVES LOCH:LOCHS OX:OXEN POTATO:POTATOES QUIZ:QUIZZES SELF:SELVES SHELF:SHELVES TECH:TECHS
+    THIEF:THIEVES TOMATO:TOMATOES VETO:VETOES WHIZ:WHIZZES WIFE:WIVES WOMAN:WOMEN
+    """
+  for pair in plurals.words() {
+    (stem, plural) = pair.cut(':')
+    by_rule = with_s(stem.lower_ascii()).upper_ascii()
+    expect by_rule == plural or not has(by_rule)
+  }
+}
+
 test "misspellings, and words that don't fit a tail, are left out" {
   expect not has(each("SKYS", "KNOTED", "TIEING", "BLOWED", "OPENNED", "SNOWWED", "SEING"))
   expect not has(each("", "AT", "TANGLING", "AAA", "ZZZZ", "kite"))
