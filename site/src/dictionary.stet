@@ -60,7 +60,8 @@ fn list_words() -> List<Text> {
 fn with_s(stem: Str) -> Text {
   if ends_in_consonant_and_y(stem) { return with_ending(stem, "es") }
   hisses = ["s", "x", "z", "ch", "sh"].any(sound => stem.ends_with(sound))
-  if (hisses and stem != "epoch") or stem is "echo" | "veto" { "{stem}es" } else { "{stem}s" }
+  has_hard_ch = stem is "epoch" | "loch"
+  if (hisses and not has_hard_ch) or stem is "echo" | "veto" { "{stem}es" } else { "{stem}s" }
 }
 
 fn with_ing(stem: Str) -> Text {
