@@ -47,6 +47,15 @@ test "a damaged save is reported, and isn't thrown away" {
   expect tab.stored(:local, "tree.unread") == damaged
 }
 
+test "an open page that outlives its save doesn't call its tree a new one" {
+  tab = open_with(lone_mouse())
+  tab.store(:local, "tree", "scribble")
+  wait(24h)
+  tab.click("Begin the day")
+  expect kites_drawn(tab) == ["MOUSE"]
+  expect tab.has_text(role(:alert), "so this is the last copy that could be.")
+}
+
 test "a first kite is flown, and is the only one until tomorrow" {
   tab = open_tab("/")
   expect text_of(tab, "#day") == "Monday, March 1, 2027" and text_of(tab, ".tile") == "DIOEESSNF"
