@@ -56,6 +56,23 @@ test "an open page that outlives its save doesn't call its tree a new one" {
   expect tab.has_text(role(:alert), "so this is the last copy that could be.")
 }
 
+test "however a save is damaged, it's set aside, and the page says which tree is left" {
+  tab = open_with(lone_mouse())
+  tab.store(:local, "tree", "scribble", is_heard: each(true, false))
+  if each(true, false) { tab.reload() }
+  if each(true, false) {
+    wait(24h)
+    if tab.is_visible("Begin the day") { tab.click("Begin the day") }
+  }
+
+  // This is in both days' racks, and catches on LEAF.
+  fly(tab, "leaf")
+  left = if kites_drawn(tab).has("MOUSE") { "the last copy that could be" } else { "a new one" }
+  expect tab.texts(role(:alert))
+    == ["The tree that was saved in this browser couldn't be read, so this is {left}."]
+  expect tab.stored(:local, "tree.unread") == "scribble"
+}
+
 test "a first kite is flown, and is the only one until tomorrow" {
   tab = open_tab("/")
   expect text_of(tab, "#day") == "Monday, March 1, 2027" and text_of(tab, ".tile") == "DIOEESSNF"
