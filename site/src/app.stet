@@ -22,9 +22,9 @@ view Page() {
     on.keydown={if event.key == "Escape" { play.choose(none) } else { composer.hear_key(event) }}
   >
     <Masthead/>
-    if keepsake.was_unreadable {
+    if keepsake.recovery is some(recovery) {
       <p class="alert warning" role="alert">
-        "The tree that was saved in this browser couldn't be read, so this is a new one."
+        "The tree that was saved in this browser couldn't be read, so this is {recovery.label}."
       </p>
     }
     <tabs.Panel id="trees" class="grove">

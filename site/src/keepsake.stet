@@ -13,7 +13,13 @@ pub live current = @store.value
 // to be asked.
 pub live is_out_of_date = @current.today != @calendar_day
 
-pub var was_unreadable = false
+// What's left once the save can't be read. A page that was already open still has its own copy.
+pub table Recovery | label: Str {
+  new_tree         | "a new one"
+  last_copy        | "the last copy that could be"
+}
+
+pub var recovery: Recovery? = none
 
 fn read_calendar() -> DayNumber {
   date = locale.local_date(Clock.now()) else panic("the device's clock has no date")
@@ -25,7 +31,6 @@ pub fn visit_today() {
 
   today = read_calendar()
   @calendar_day = today
-  if @store.is_unreadable { @was_unreadable = true }
   save((edit saved) => saved.visit(today))
 }
 
@@ -37,7 +42,14 @@ pub fn fly(word: Str) {
   if not @is_out_of_date { save((edit saved) => saved.fly(word)) }
 }
 
-fn save<E>(change: pure fn(edit Tree) fails E) { @store.change(saved => saved.grow(change)) }
+fn save<E>(change: pure fn(edit Tree) fails E) {
+  @store.read_again()
+  if @store.is_unreadable {
+    @recovery = if @current.kites.is_empty() { :new_tree } else { :last_copy }
+  }
+
+  @store.change(saved => saved.grow(change))
+}
 
 task check_calendar_regularly {
   loop {
