@@ -39,17 +39,17 @@ test "a damaged save is reported, and isn't thrown away" {
   damaged: Text =
     each("scribble", sound.replace("MOUSE", "ZZ"), sound.replace("SELF", "SELFÉÉÉÉÉÉAAAAAAA"))
   tab = open_tab("/")
-  tab.store(:local, "tree", damaged)
+  tab.store(:unsent, "tree", damaged)
   tab.reload()
   expect tab.has_text(role(:alert), "couldn't be read")
-  expect tab.stored(:local, "tree") == damaged
+  expect tab.stored(:unsent, "tree") == damaged
   fly(tab, "fin")
-  expect tab.stored(:local, "tree.unread") == damaged
+  expect tab.stored(:unsent, "tree.unread") == damaged
 }
 
 test "an open page that outlives its save doesn't call its tree a new one" {
   tab = open_with(lone_mouse())
-  tab.store(:local, "tree", "scribble")
+  tab.store(:unsent, "tree", "scribble")
   wait(24h)
   tab.click("Begin the day")
   expect kites_drawn(tab) == ["MOUSE"]
@@ -58,7 +58,7 @@ test "an open page that outlives its save doesn't call its tree a new one" {
 
 test "however a save is damaged, it's set aside, and the page says which tree is left" {
   tab = open_with(lone_mouse())
-  tab.store(:local, "tree", "scribble", is_heard: each(true, false))
+  tab.store(:unsent, "tree", "scribble", is_heard: each(true, false))
   if each(true, false) { tab.reload() }
   if each(true, false) {
     wait(24h)
@@ -70,7 +70,7 @@ test "however a save is damaged, it's set aside, and the page says which tree is
   left = if kites_drawn(tab).has("MOUSE") { "the last copy that could be" } else { "a new one" }
   expect tab.texts(role(:alert))
     == ["The tree that was saved in this browser couldn't be read, so this is {left}."]
-  expect tab.stored(:local, "tree.unread") == "scribble"
+  expect tab.stored(:unsent, "tree.unread") == "scribble"
 }
 
 test "a first kite is flown, and is the only one until tomorrow" {
@@ -150,7 +150,7 @@ test "a tab that missed another's kite can't fly a second" {
   tab = open_with(lone_mouse())
   var elsewhere = lone_mouse()
   elsewhere.fly("SELF")
-  tab.store(:local, "tree", json.encode(elsewhere), is_heard: false)
+  tab.store(:unsent, "tree", json.encode(elsewhere), is_heard: false)
   fly(tab, "seal")
   expect kites_drawn(tab) == ["MOUSE", "SELF"]
 }
@@ -160,9 +160,9 @@ test "a tab that missed another's kite keeps it when it begins the next day" {
   var elsewhere = lone_mouse()
   elsewhere.fly("SELF")
   wait(24h)
-  tab.store(:local, "tree", json.encode(elsewhere), is_heard: false)
+  tab.store(:unsent, "tree", json.encode(elsewhere), is_heard: false)
   tab.click("Begin the day")
-  expect tab.stored(:local, "tree") == json.encode(mouse_and_self())
+  expect tab.stored(:unsent, "tree") == json.encode(mouse_and_self())
 }
 
 test "a kite that can't be saved is reported, and leaves the last save whole" {
@@ -170,7 +170,7 @@ test "a kite that can't be saved is reported, and leaves the last save whole" {
   tab.set_storage_full(true)
   fly(tab, "seal")
   expect tab.has_text(role(:alert), "couldn't be saved")
-  expect tab.stored(:local, "tree") == json.encode(lone_mouse())
+  expect tab.stored(:unsent, "tree") == json.encode(lone_mouse())
 }
 
 test "a word that's spelled before midnight can't be flown after it" {

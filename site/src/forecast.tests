@@ -59,7 +59,7 @@ test "kites that no word can save are listed with no lifeline" {
 
 test "when the clock is put back, a night whose wind has blown is shown as calm" {
   tab = open_with(lone_mouse())
-  tab.store(:local, "tree", json.encode(mouse_and_self()))
+  tab.store(:unsent, "tree", json.encode(mouse_and_self()))
   tab.reload()
   expect text_of(tab, "#day") == "Friday, March 5, 2027" and tab.is_visible("SELF is in the tree.")
   expect text_of(tab, ".night b") == "–MQZPAHB"

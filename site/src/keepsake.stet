@@ -5,7 +5,11 @@ import time { DayNumber }
 import ./tree { Tree }
 
 var calendar_day = read_calendar()
-live store = storage.slot("tree", Tree(@calendar_day))
+
+// Of the areas, only `:unsent` keeps the last minute's saves if the browser is killed. Earlier
+// releases used `:local`, so a tree that's there is taken as the start, and is left as it was.
+live earlier_store = storage.slot("tree", Tree(@calendar_day))
+live store = storage.slot("tree", @earlier_store.value, area: :unsent)
 
 pub live current = @store.value
 
@@ -44,7 +48,7 @@ pub fn fly(word: Str) {
 
 fn save<E>(change: pure fn(edit Tree) fails E) {
   @store.read_again()
-  if @store.is_unreadable {
+  if @store.is_unreadable or (@store.found is none and @earlier_store.is_unreadable) {
     @recovery = if @current.kites.is_empty() { :new_tree } else { :last_copy }
   }
 

@@ -1,12 +1,14 @@
 import json
-import test_tabs { open_tab, wait }
-import ./samples { march }
-import ./visits { come_back }
+import test_tabs { BrowserTab, open_blank_tab, open_tab, role, wait }
+import ./samples { lone_mouse, march, mouse_and_self }
+import ./visits { come_back, kites_drawn }
 
 with test_tabs
 
 // A page test can't kill its browser, so slow/killed_browser.py checks that this area is enough.
 test "each change to the tree is saved at once, in the area that outlasts a killed browser" {
+  set_time_limit(120s)
+  is_left_open = each(true, false)
   var tab = open_tab("/")
   var expected = Tree(march(1))
   for word in ["DEFINE", "MARSH", "THINE"] {
@@ -16,13 +18,58 @@ test "each change to the tree is saved at once, in the area that outlasts a kill
     expect tab.stored(:unsent, "tree") == json.encode(expected)
 
     expected.visit(expected.today + 1)
-    if each(true, false) {
-      tab = come_back(tab, 1)
-    } else {
+    if is_left_open {
       wait(24h)
       tab.click("Begin the day")
+    } else {
+      tab = come_back(tab, 1)
     }
   }
 
   expect tab.stored(:unsent, "tree") == json.encode(expected)
+}
+
+// Opens the page on March 5, with the text that an earlier release left.
+fn open_after_upgrade(earlier: Str) -> BrowserTab {
+  tab = open_blank_tab()
+  wait(24h * 4)
+  tab.store(:local, "tree", earlier)
+  tab.visit("/")
+  tab
+}
+
+test "an earlier release's tree is carried over once, and is left as it was" {
+  earlier = json.encode(lone_mouse())
+  first = open_after_upgrade(earlier)
+  expect first.stored(:unsent, "tree") == earlier
+  visits.fly(first, "self")
+  tab = come_back(first, 1)
+  expect kites_drawn(tab) == ["MOUSE", "SELF"] and tab.count(role(:alert)) == 0
+  expect tab.stored(:unsent, "tree") == json.encode(mouse_and_self())
+  expect tab.stored(:local, "tree") == earlier
+}
+
+test "an earlier release's damaged save is reported once, and is left as it was" {
+  tab = open_after_upgrade("scribble")
+  expect tab.has_text(role(:alert), "so this is a new one.")
+  visits.fly(tab, "leaf")
+  tab.reload()
+  expect kites_drawn(tab) == ["LEAF"] and tab.count(role(:alert)) == 0
+  expect tab.stored(:local, "tree") == "scribble"
+}
+
+test "if the save is damaged later, the earlier release's tree is the last copy" {
+  tab = open_after_upgrade(json.encode(lone_mouse()))
+  tab.store(:unsent, "tree", "scribble")
+  tab.reload()
+  expect kites_drawn(tab) == ["MOUSE"] and tab.has_text(role(:alert), "the last copy")
+}
+
+test "an earlier release's tree is still shown if there's no room to carry it over" {
+  tab = open_blank_tab()
+  wait(24h * 4)
+  tab.store(:local, "tree", json.encode(lone_mouse()))
+  tab.set_storage_full(true)
+  tab.visit("/")
+  expect kites_drawn(tab) == ["MOUSE"] and tab.has_text(role(:alert), "couldn't be saved")
 }

@@ -41,7 +41,9 @@ task start_afresh {
 
 pub fn choose(kite: Size?) { @chosen_kite = kite }
 
-pub fn toggle_kite(kite: Size) { choose(if @chosen_kite == kite { none } else { kite }) }
+pub fn toggle_kite(kite: Size) {
+  choose(if @chosen_kite == kite { none } else { kite })
+}
 
 pub fn show_night(ahead: Size) { @night_shown = ahead }
 

@@ -33,7 +33,7 @@ test "starting over leaves the practice tree bare" {
 
 test "practice leaves the visitor's own tree alone" {
   tab = open_with(mouse_and_self())
-  saved = tab.stored(:local, "tree")
+  saved = tab.stored(:unsent, "tree")
   tab.type("Today’s word", "fail")
   tab.click("Practice")
   expect tab.value("Today’s word") == ""
@@ -41,8 +41,8 @@ test "practice leaves the visitor's own tree alone" {
   // Midnight doesn't interrupt it.
   wait(24h)
   for button in ["Hint", "Next day", "Grow a week", "Start over", "My tree"] { tab.click(button) }
-  expect tab.stored(:local, "tree") == saved and kites_drawn(tab) == ["MOUSE", "SELF"]
-  expect not tab.is_visible("Next day")
+  expect tab.stored(:unsent, "tree") == saved and kites_drawn(tab) == ["MOUSE", "SELF"]
+  expect tab.stored(:local, "tree") == saved and not tab.is_visible("Next day")
 }
 
 test "a damaged practice tree is planted again, even if it's only dated at the calendar's end" {
@@ -51,5 +51,5 @@ test "a damaged practice tree is planted again, even if it's only dated at the c
   tab.store(:local, "practice", damaged)
   for button in ["Practice", "Next day"] { tab.click(button) }
   expect text_of(tab, "#day") == "Saturday, practice day 13"
-  expect tab.stored(:local, "tree") == json.encode(mouse_and_self())
+  expect tab.stored(:unsent, "tree") == json.encode(mouse_and_self())
 }

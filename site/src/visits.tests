@@ -10,6 +10,8 @@ pub fn open_with(saved: Tree) -> BrowserTab { open_on(saved.today, saved) }
 pub fn open_on(day: Int, saved: Tree) -> BrowserTab {
   tab = open_blank_tab()
   wait(24h * (day - march(1)))
+
+  // A test can't write to `:unsent` before the page has loaded, so the page carries this over.
   tab.store(:local, "tree", json.encode(saved))
   tab.visit("/")
   tab
