@@ -7,6 +7,7 @@ import messages { DateStyle }
 import time { Date }
 import extra/data_table
 import widgets/dialog
+import ./backup_buttons { SaveButton }
 import ./kite_art { KiteIcon }
 import ./play
 import ./tree { Kite, Tree }
@@ -63,6 +64,12 @@ pub view Album(on.close) {
         <Icon name={icons.x}/>
       </button>
     </header>
+    if play.mode == :own {
+      <div class="backups">
+        <p>"Your tree is kept only in this browser."</p>
+        <SaveButton/>
+      </div>
+    }
     <data_table.Table
       table={@table}
       label="Kites"

@@ -18,10 +18,16 @@ pub fn lone_mouse() -> Tree {
   grown
 }
 
-// SELF hangs on MOUSE alone, by SE. It's the morning of the 6th.
-pub fn mouse_and_self() -> Tree {
+// SELF has just been flown, and hangs on MOUSE alone, by SE.
+pub fn self_just_flown() -> Tree {
   var grown = lone_mouse()
   grown.fly("SELF")
+  grown
+}
+
+// It's the next morning, that of the 6th.
+pub fn mouse_and_self() -> Tree {
+  var grown = self_just_flown()
   grown.visit(march(6))
   grown
 }
