@@ -1,6 +1,6 @@
-// A backup, which is a file that holds a whole tree.
+// A backup, which is a file that holds a whole tree, and when one may take another tree's place.
 import json { Json }
-import ./tree { Tree }
+import ./tree { Kite, Tree }
 
 // This tells a backup from any other JSON.
 type Format = kite_a_day_backup
@@ -18,3 +18,32 @@ pub fn write(tree: Tree) -> Text { json.encode(Backup { format: :kite_a_day_back
 pub fn read(text: Str) -> Tree? { json.try_decode<Backup>(text)?.tree }
 
 pub proof fn every_backup_reads_back(tree: Tree) { claim read(write(tree)) == tree }
+
+// How many kites each album has, counting those that blew away.
+pub data Counts { in_backup: Size, in_album: Size }
+
+pub type Objection = no_more_kites(Counts) | would_drop(Counts, dropped: List<Kite>)
+
+// A kite is known by its word and date, whatever has become of it since.
+fn has_kite(kites: [Kite], kite: Kite) -> Bool {
+  kites.any(other => other.flown_on == kite.flown_on and other.word == kite.word)
+}
+
+// The album gets larger, and each kite is still in it, unless the visitor agreed to drop that one.
+pub spec fn is_no_loss(was: Tree, now: Tree, agreed: [Kite]) -> Bool {
+  now.kites.size > was.kites.size and every kite in was.kites {
+    (any kept in now.kites { kept.word == kite.word and kept.flown_on == kite.flown_on })
+      or any gone in agreed { gone.word == kite.word and gone.flown_on == kite.flown_on }
+  }
+}
+
+// Fails unless the backup may replace `own`. The visitor has `agreed` to drop those kites.
+pub fn check(backup: Tree, own: Tree, agreed: [Kite]) fails Objection {
+  claim succeeds == is_no_loss(own, backup, agreed)
+
+  counts = Counts { in_backup: backup.kites.size, in_album: own.kites.size }
+  if counts.in_backup <= counts.in_album { fail Objection.no_more_kites(counts) }
+
+  dropped = own.kites.filter(kite => not has_kite(backup.kites, kite))
+  if not dropped.all(kite => has_kite(agreed, kite)) { fail Objection.would_drop(counts, dropped) }
+}
