@@ -7,7 +7,7 @@ import messages { DateStyle }
 import time { Date }
 import extra/data_table
 import widgets/dialog
-import ./backup_buttons { SaveButton }
+import ./backup_buttons { RestoreButton, SaveButton }
 import ./kite_art { KiteIcon }
 import ./play
 import ./tree { Kite, Tree }
@@ -68,6 +68,7 @@ pub view Album(on.close) {
       <div class="backups">
         <p>"Your tree is kept only in this browser."</p>
         <SaveButton/>
+        <RestoreButton/>
       </div>
     }
     <data_table.Table

@@ -1,7 +1,10 @@
 import icons { Icon }
 import extra/zoomable { Zoomable }
+import widgets/dialog
 import widgets/tabs
+import widgets/toasts
 import ./album { Album }
+import ./backup_buttons
 import ./composer
 import ./desk { Desk }
 import ./help { Help }
@@ -11,9 +14,17 @@ import ./play
 import ./practice
 import ./scene { Scene }
 
-// No handler can replace the visitor's own tree. It's only written by `keepsake.save`, which lets
-// it do nothing but grow, and only today's visit and today's kite go through there.
-claim never uses Storage.set except [keepsake.save, practice.save, practice.start_over]
+// Only restoring a backup can replace the visitor's own tree. Otherwise it's only written by
+// `keepsake.save`, which lets it do nothing but grow, and only today's visit and today's kite go
+// through there.
+claim never uses Storage.set except [
+  keepsake.save,
+  keepsake.restore,
+  practice.save,
+  practice.start_over,
+]
+
+claim never uses keepsake.restore except [backup_buttons.restore_backup]
 claim never uses keepsake.save except [keepsake.visit_today, keepsake.fly]
 
 view Page() {
@@ -34,6 +45,8 @@ view Page() {
         if play.chosen_kite is some(number) { <KiteCard number={number}/> }
       </div>
     </tabs.Panel>
+    <dialog.ConfirmDialog/>
+    <toasts.ToastList/>
   </main>
 }
 

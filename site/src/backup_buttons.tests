@@ -1,7 +1,8 @@
 import json
-import test_tabs { BrowserTab, css, open_tab, role, wait }
-import ./samples { lone_mouse, mouse_and_self, self_just_flown }
-import ./visits { fly, open_with }
+import test_tabs { BrowserTab, css, open_blank_tab, open_tab, role, wait }
+import ./samples { lone_mouse, march, mouse_and_self, self_just_flown }
+import ./tree { Tree }
+import ./visits { come_back, fly, kites_drawn, open_on, open_with, text_of }
 
 with test_tabs
 
@@ -10,6 +11,52 @@ fn back_up(tab: BrowserTab) -> Text {
   for button in ["Album", "Save a backup", "Close the album"] { tab.click(button) }
   file = tab.downloads().last() else panic("nothing was downloaded")
   file.text()
+}
+
+fn choose_file(tab: BrowserTab, contents: [u8]) {
+  tab.add_file("chosen.json", "application/json", contents)
+  tab.type("Restore a backup", "chosen.json")
+}
+
+// Restores from the album, and leaves that open.
+fn restore(tab: BrowserTab, contents: [u8]) {
+  tab.click("Album")
+  choose_file(tab, contents)
+}
+
+fn reports(tab: BrowserTab) -> List<Text> { tab.texts(css(".toast > :first-child")) }
+
+fn question(tab: BrowserTab) -> Text { text_of(tab, "dialog.confirm p") }
+
+// Opens the page on a day of March, in a browser that has none of the site's data.
+fn open_fresh(day: Int) -> BrowserTab {
+  tab = open_blank_tab()
+  wait(24h * (day - 1))
+  tab.visit("/")
+  tab
+}
+
+fn backup_a() -> Text { backup.write(self_just_flown()) }
+
+fn backup_b() -> Text { backup.write(mouse_and_self()) }
+
+const unreadable = "That file isn't a backup that can be read."
+const unsaved = "The backup couldn't be saved in this browser, so your tree is as it was."
+const restored_two = "Your tree was restored. Its album has 2 kites."
+
+fn too_few(in_backup: Int, in_album: Int) -> Text {
+  "The backup has {in_backup} kites, and this album has {in_album}. A backup is only restored if it has more."
+}
+
+// What the open album and the page behind it show, once backup A is restored on March 20.
+fn expect_a_on_the_20th(tab: BrowserTab) {
+  expect reports(tab) == [restored_two] and text_of(tab, "#tally") == "2 kites, held by 2 knots"
+  expect tab.texts(css("tbody tr"))
+    == ["SELF Mar 5, 2027 In the tree 1", "MOUSE Mar 4, 2027 In the tree 2"]
+  expect text_of(tab, ".gust text") == "CCCCCCCCC"
+  tab.click("Close the album")
+  fly(tab, "hose")
+  expect kites_drawn(tab) == ["MOUSE", "SELF", "HOSE"]
 }
 
 test "a backup is one file, which is named for the tree's date even after midnight" {
@@ -40,5 +87,117 @@ test "only the visitor's own album says where the tree is kept, and offers backu
   tab = open_tab("/")
   for button in [mode, "Album"] { tab.click(button) }
   expect tab.is_visible("Your tree is kept only in this browser.") == is_own
-  expect tab.is_visible("Save a backup") == is_own
+  expect tab.is_visible("Save a backup") == is_own and tab.is_visible("Restore a backup") == is_own
+}
+
+test "a backup that's restored days later meets only the wind of its own date" {
+  tab = open_fresh(20)
+  tab.type("Today’s word", "hose")
+  expect tab.is_disabled("Fly this kite")
+  restore(tab, backup_a())
+  expect_a_on_the_20th(tab)
+}
+
+test "the wind of a backup's own date can take its kites" {
+  tab = open_fresh(20)
+  restore(tab, backup_b())
+  expect reports(tab) == [restored_two]
+  expect tab.texts(css("tbody tr"))
+    == ["SELF Mar 5, 2027 Blew away Mar 6 1", "MOUSE Mar 4, 2027 Blew away Mar 6 2"]
+}
+
+test "a backup from a later date meets no wind" {
+  tab = open_fresh(2)
+  restore(tab, backup_b())
+  expect text_of(tab, "#day") == "Tuesday, March 2, 2027" and kites_drawn(tab) == ["MOUSE", "SELF"]
+  expect tab.count(css(".gust")) == 0
+}
+
+test "a backup is refused unless it has more kites, and a later one is taken without asking" {
+  home = open_with(self_just_flown())
+  phone = open_tab("/", browser: "phone")
+  restore(phone, back_up(home))
+  wait(24h)
+  home.reload()
+  phone.reload()
+
+  b = back_up(home)
+  restore(home, b)
+  expect reports(home) == [too_few(2, 2)]
+  home.click("Close the album")
+  fly(home, "fail")
+  restore(home, b)
+  expect reports(home) == [too_few(2, 3)] and text_of(home, "#tally") == "3 kites, held by 3 knots"
+  home.click("Close the album")
+
+  restore(phone, back_up(home))
+  expect reports(phone) == ["Your tree was restored. Its album has 3 kites."]
+  expect text_of(phone, "#tally") == "3 kites, held by 3 knots"
+  expect phone.is_visible("FAIL is in the tree.")
+}
+
+test "the page asks before it drops a kite, and the same file can be chosen again" {
+  tab = open_fresh(20)
+  fly(tab, "host")
+  saved = tab.stored(:unsent, "tree")
+  restore(tab, backup_a())
+  expect question(tab)
+    == "The backup has 2 kites, and this album has 1. 1 kite would be dropped: HOST."
+  if each(true, false) { tab.click("Cancel") } else { tab.press("escape") }
+  expect kites_drawn(tab) == ["HOST"] and tab.stored(:unsent, "tree") == saved
+  expect reports(tab) == []
+
+  choose_file(tab, backup_a())
+  tab.click("Replace my tree")
+  expect_a_on_the_20th(tab)
+}
+
+test "a kite that another tab flies while the page is asking can get the backup refused" {
+  tab = open_fresh(20)
+  fly(tab, "host")
+  restore(tab, backup_a())
+  wait(24h)
+  other = open_tab("/")
+  for _ in 0..7 { other.click("Hint") }
+  other.click("Fly this kite")
+  saved = other.stored(:unsent, "tree")
+
+  tab.click("Replace my tree")
+  expect reports(tab) == [too_few(2, 2)] and tab.stored(:unsent, "tree") == saved
+  expect tab.texts(css("tbody .name")).size == 2 and kites_drawn(tab) == kites_drawn(other)
+}
+
+test "a file that isn't a sound backup is refused, and changes nothing" {
+  set_time_limit(120s)
+  tab = open_fresh(5)
+  saved = tab.stored(:unsent, "tree")
+  for button in ["Album", "Save a picture"] { tab.click(button) }
+
+  a = backup_a()
+  files: List<List<u8>> = [
+    [],
+    tab.downloads()[0].body,
+    concat([a.first_bytes(a.size / 2)]),
+    concat([a.replace("MOUSE", "MOUZE")]),
+    [0xff, 0xd8, 0xff],
+  ]
+  for contents in files {
+    choose_file(tab, contents)
+    expect reports(tab) == [unreadable] and tab.stored(:unsent, "tree") == saved
+    tab.click("OK")
+  }
+}
+
+test "a backup that can't be saved changes nothing, then or at the next save" {
+  tab = open_fresh(5)
+  tab.set_storage_full(true)
+  restore(tab, backup_a())
+  expect reports(tab) == [unsaved] and kites_drawn(tab) == []
+  expect tab.stored(:unsent, "tree") == json.encode(Tree(march(5)))
+
+  tab.set_storage_full(false)
+  tab.click("Close the album")
+  fly(tab, "leaf")
+  tab.reload()
+  expect kites_drawn(tab) == ["LEAF"]
 }

@@ -1,15 +1,22 @@
 // The visitor's own tree, which is saved in the browser and follows the calendar.
+import json
 import locale
 import storage
 import time { DayNumber }
-import ./tree { Tree }
+import ./backup
+import ./tree { Kite, Tree }
+
+const save_key = "tree"
+
+// A slot sets text that it can't read aside here.
+const unread_key = "tree.unread"
 
 var calendar_day = read_calendar()
 
 // Of the areas, only `:unsent` keeps the last minute's saves if the browser is killed. Earlier
 // releases used `:local`, so a tree that's there is taken as the start, and is left as it was.
 live earlier_store = storage.slot("tree", Tree(@calendar_day))
-live store = storage.slot("tree", @earlier_store.value, area: :unsent)
+live store = storage.slot(save_key, @earlier_store.value, area: :unsent)
 
 pub live current = @store.value
 
@@ -53,6 +60,40 @@ fn save<E>(change: pure fn(edit Tree) fails E) {
   }
 
   @store.change(saved => saved.grow(change))
+}
+
+pub data NotSaved {}
+
+// Puts a backup's tree in place of the visitor's, and visits it. If that fails, nothing is changed.
+pub fn restore(brought: Tree, agreed: [Kite]) fails backup.Objection | NotSaved {
+  today = read_calendar()
+  var restored = copy brought
+  restored.visit(today)
+
+  // The tree on show may have a kite that couldn't be saved, so it's judged as well as the save.
+  @store.read_again()
+  backup.check(restored, @current, agreed)
+  replace_save(restored, agreed)
+
+  // After a save that failed, the slot takes nothing from storage until it has saved again.
+  if @store.has_failed { @store.set(restored) } else { @store.read_again() }
+  @calendar_day = today
+  @recovery = none
+}
+
+// This goes around the slot, which would keep a tree that it couldn't save, and save it later.
+fn replace_save(restored: Tree, agreed: [Kite]) fails backup.Objection | NotSaved {
+  saved = Storage.get(:unsent, save_key)
+  newest = if saved is some(text) { json.try_decode<Tree>(text) } else { none }
+  if newest is some(own) { backup.check(restored, own, agreed) }
+
+  is_damaged = saved is not none and newest is none
+  set_aside = Storage.get(:unsent, unread_key)
+  if is_damaged and not Storage.set(:unsent, unread_key, saved) { fail NotSaved {} }
+  if not Storage.set_if_unchanged(:unsent, save_key, saved, json.encode(restored)) {
+    if is_damaged { _ = Storage.set(:unsent, unread_key, set_aside) }
+    fail NotSaved {}
+  }
 }
 
 task check_calendar_regularly {

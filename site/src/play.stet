@@ -5,6 +5,7 @@ import ./keepsake
 import ./outlook { Outlook }
 import ./practice
 import ./spelling { Spelling }
+import ./tree { Kite, Tree }
 
 pub table Mode | label: Str {
   own          | "My tree"
@@ -73,6 +74,12 @@ pub fn visit_today() {
   winds_before = keepsake.current.blown.size
   keepsake.visit_today()
   if keepsake.current.blown.size > winds_before { show_gust() }
+}
+
+pub fn restore(brought: Tree, agreed: [Kite]) {
+  keepsake.restore(brought, agreed)
+  did_wind_blow = keepsake.current.blown.size > brought.blown.size
+  if did_wind_blow and @mode == :own { show_gust() } else { show_gust.stop() }
 }
 
 pub fn switch_to(chosen: Mode) {

@@ -2,6 +2,7 @@
 import locale
 import time { Date }
 import ./almanac
+import ./backup { Counts }
 import ./dictionary
 import ./knots { Hold, Knot }
 import ./outlook { Outlook }
@@ -79,6 +80,12 @@ pub fn night_ahead(grown: Tree, week: Outlook, ahead: Size, draft: Str) -> Text 
     "The wind {time} frays {night.knots_frayed.with_noun("knot", "knots")} with {Char(letter)}"
   lost: List<Text> = night.kites_lost.map(kite => grown.kites.get(kite)?.word else draft)
   if lost.is_empty() { "{frays}, but takes no kite." } else { "{frays}, and takes {few(lost)}." }
+}
+
+pub fn kites(count: Int) -> Text { count.with_noun("kite", "kites") }
+
+pub fn both_counts(counts: Counts) -> Text {
+  "The backup has {kites(counts.in_backup)}, and this album has {counts.in_album.with_commas()}."
 }
 
 pub fn morning_news(grown: Tree) -> Text? {
