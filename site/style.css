@@ -29,6 +29,8 @@ html, body, .page { background: var(--paper); color: var(--ink); }
 
 h2, h3 { margin: 0; font-family: var(--font-heading); }
 
+dialog.confirm h2 { margin-bottom: 1rem; }
+
 h1 {
   display: flex;
   align-items: center;

@@ -6,4 +6,8 @@ h2 { flex: 1; font-size: 1.4rem; }
 .backups { display: flex; flex-wrap: wrap; align-items: center; gap: 0.5rem; margin-block: 0.75rem; }
 .backups p { flex: 1 1 17rem; margin: 0; color: var(--faint-ink); }
 
+@media (max-width: 34rem) {
+  .backups { display: grid; }
+}
+
 .name { display: flex; align-items: center; gap: 0.5rem; font-weight: 700; letter-spacing: 0.08em; }

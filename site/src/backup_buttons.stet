@@ -39,7 +39,7 @@ action restore_backup(file: File) {
         Objection(:would_drop(counts, dropped)) => {
           is_agreed = await dialog.confirm(
             "Replace your tree with the backup?",
-            detail: "{wording.both_counts(counts)} {wording.kites(dropped.size)} would be dropped: "
+            detail: "{wording.both_counts(counts)} Of yours, {dropped.size.with_commas()} would be dropped: "
               + "{wording.few(dropped.map(kite => kite.word))}.",
             accept: "Replace my tree",
             is_destructive: true,

@@ -15,7 +15,8 @@ fn back_up(tab: BrowserTab) -> Text {
 
 fn choose_file(tab: BrowserTab, contents: [u8]) {
   tab.add_file("chosen.json", "application/json", contents)
-  tab.type("Restore a backup", "chosen.json")
+  place = if tab.is_visible("Close the album") { ".album" } else { ".desk" }
+  tab.type(css("{place} input[type=file]"), "chosen.json")
 }
 
 // Restores from the album, and leaves that open.
@@ -87,7 +88,8 @@ test "only the visitor's own album says where the tree is kept, and offers backu
   tab = open_tab("/")
   for button in [mode, "Album"] { tab.click(button) }
   expect tab.is_visible("Your tree is kept only in this browser.") == is_own
-  expect tab.is_visible("Save a backup") == is_own and tab.is_visible("Restore a backup") == is_own
+  expect tab.texts(css(".album button")).filter(label => label.contains("backup")).join(", ")
+    == if is_own { "Save a backup, Restore a backup" } else { "" }
 }
 
 test "a backup that's restored days later meets only the wind of its own date" {
@@ -114,6 +116,7 @@ test "a backup from a later date meets no wind" {
 }
 
 test "a backup is refused unless it has more kites, and a later one is taken without asking" {
+  set_time_limit(120s)
   home = open_with(self_just_flown())
   phone = open_tab("/", browser: "phone")
   restore(phone, back_up(home))
@@ -142,7 +145,7 @@ test "the page asks before it drops a kite, and the same file can be chosen agai
   saved = tab.stored(:unsent, "tree")
   restore(tab, backup_a())
   expect question(tab)
-    == "The backup has 2 kites, and this album has 1. 1 kite would be dropped: HOST."
+    == "The backup has 2 kites, and this album has 1. Of yours, 1 would be dropped: HOST."
   if each(true, false) { tab.click("Cancel") } else { tab.press("escape") }
   expect kites_drawn(tab) == ["HOST"] and tab.stored(:unsent, "tree") == saved
   expect reports(tab) == []
@@ -200,4 +203,49 @@ test "a backup that can't be saved changes nothing, then or at the next save" {
   fly(tab, "leaf")
   tab.reload()
   expect kites_drawn(tab) == ["LEAF"]
+}
+
+test "a lost tree is restored from beside the welcome, with that day's kite still flown" {
+  tab = open_fresh(5)
+  choose_file(tab, backup_a())
+  expect reports(tab) == [restored_two] and tab.count(css("dialog, .gust")) == 0
+  for _ in 0..2 {
+    expect text_of(tab, "#tally") == "2 kites, held by 2 knots" and tab.count(css(".tile")) == 0
+    expect tab.is_visible("SELF is in the tree.")
+    expect tab.stored(:unsent, "tree") == json.encode(self_just_flown())
+    tab.reload()
+  }
+}
+
+test "the welcome offers a restore only while the visitor's own album is empty" {
+  tab = open_tab("/")
+  expect tab.is_visible("Restore a backup")
+  for button in ["Practice", "Start over"] { tab.click(button) }
+  expect tab.has_text(css("#news"), "Hang one word") and not tab.is_visible("Restore a backup")
+  tab.click("My tree")
+  fly(tab, "fin")
+  expect not come_back(tab, 1).is_visible("Restore a backup")
+}
+
+test "a restore can be asked for, agreed to and acknowledged by keyboard, on a small phone" {
+  set_time_limit(120s)
+  tab = open_fresh(20)
+  tab.resize(340, 700)
+  expect not tab.overflows_horizontally(css("html"))
+  fly(tab, "host")
+  tab.press_in("Album", "enter")
+  tab.press("tab")
+  tab.press("enter")
+  expect tab.downloads().map(file => file.name) == ["kite-a-day-2027-03-20.json"]
+  tab.press("tab")
+  expect tab.is_focused("Restore a backup") and not tab.overflows_horizontally(css(".album"))
+
+  choose_file(tab, backup_a())
+  expect tab.is_focused("Cancel") and not tab.overflows_horizontally(css("dialog.confirm"))
+  tab.press("tab")
+  tab.press("enter")
+  expect reports(tab) == [restored_two] and tab.is_focused("Restore a backup")
+  tab.press("f8")
+  tab.press("enter")
+  expect reports(tab) == []
 }

@@ -29,5 +29,8 @@ h2 { font-size: 1.4rem; }
   color: #2a2d5a;
 }
 
+.returning { display: flex; flex-wrap: wrap; align-items: center; gap: 0.5rem; }
+.returning p { flex: auto; margin: 0; color: var(--faint-ink); }
+
 .practice { display: flex; flex-wrap: wrap; gap: 4px; }
 .practice button { flex: auto; padding-inline: 0.5rem; }

@@ -1,6 +1,7 @@
 // The column beside the picture, where the day's kite is made.
 import icons { Icon }
 import locale
+import ./backup_buttons { RestoreButton }
 import ./composer { Composer }
 import ./forecast { Forecast }
 import ./kite_art { KiteIcon }
@@ -75,6 +76,9 @@ view News() {
       "Hang one word in this tree each day. It catches wherever it shares two letters in a row with"
       " another: PINE would catch on RAIN by IN, and on NEST by NE."
     </p>
+    if play.mode == :own {
+      <div class="returning"><p>"Had a tree before?"</p><RestoreButton/></div>
+    }
   } else if wording.morning_news(play.tree) is some(news) {
     <p id="news">{news}</p>
   }
