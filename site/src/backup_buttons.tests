@@ -1,6 +1,6 @@
 import json
 import test_tabs { BrowserTab, css, open_blank_tab, open_tab, role, wait }
-import ./samples { lone_mouse, march, mouse_and_self, self_just_flown }
+import ./samples { Visit, make_visit, lone_mouse, march, mouse_and_self, self_just_flown }
 import ./tree { Tree }
 import ./visits { come_back, fly, kites_drawn, open_on, open_with, text_of }
 
@@ -27,7 +27,7 @@ fn restore(tab: BrowserTab, contents: [u8]) {
 
 fn reports(tab: BrowserTab) -> List<Text> { tab.texts(css(".toast > :first-child")) }
 
-fn question(tab: BrowserTab) -> Text { text_of(tab, "dialog.confirm p") }
+fn question(tab: BrowserTab) -> Text { text_of(tab, "dialog.confirm h2 + p") }
 
 // Opens the page on a day of March, in a browser that has none of the site's data.
 fn open_fresh(day: Int) -> BrowserTab {
@@ -248,4 +248,128 @@ test "a restore can be asked for, agreed to and acknowledged by keyboard, on a s
   tab.press("f8")
   tab.press("enter")
   expect reports(tab) == []
+}
+
+// MOUSE, SELF and FAIL, on March 6.
+fn backup_c() -> Text {
+  var grown = mouse_and_self()
+  grown.fly("FAIL")
+  backup.write(grown)
+}
+
+// A tree on March 6 that shares no kite with the backups.
+fn other_tree(kites: Int) -> Text {
+  var grown = Tree(march(1))
+  for choice in 0..kites {
+    make_visit(edit grown, Visit { choice: u8(choice), gap: :next_day })
+  }
+
+  grown.visit(march(6))
+  json.encode(grown)
+}
+
+test "a tab that missed another's kites judges by the newest save" {
+  tab = open_fresh(6)
+  tab.store(:unsent, "tree", other_tree(3), is_heard: false)
+  choose_file(tab, backup_c())
+  expect reports(tab) == [too_few(3, 3)] and tab.stored(:unsent, "tree") == other_tree(3)
+}
+
+test "agreeing to drop one kite drops no other, so the page asks again" {
+  tab = open_fresh(6)
+  fly(tab, "leaf")
+  restore(tab, backup_c())
+  tab.store(:unsent, "tree", other_tree(2), is_heard: each(true, false))
+  tab.click("Replace my tree")
+  expect question(tab)
+    .starts_with("The backup has 3 kites, and this album has 2. Of yours, 2 would")
+  expect tab.stored(:unsent, "tree") == other_tree(2)
+  tab.click("Replace my tree")
+  expect kites_drawn(tab) == ["MOUSE", "SELF", "FAIL"]
+}
+
+test "a kite that couldn't be saved isn't dropped unasked, and doesn't hold up a restore" {
+  tab = open_fresh(6)
+  tab.set_storage_full(true)
+  fly(tab, "leaf")
+  restore(tab, backup_c())
+  expect question(tab).ends_with("1 would be dropped: LEAF.")
+  tab.click("Replace my tree")
+  expect reports(tab) == [unsaved] and kites_drawn(tab) == ["LEAF"]
+
+  tab.set_storage_full(false)
+  choose_file(tab, backup_c())
+  tab.click("Replace my tree")
+  for _ in 0..2 {
+    expect kites_drawn(tab) == ["MOUSE", "SELF", "FAIL"] and tab.count(role(:alert)) == 0
+    tab.reload()
+  }
+}
+
+test "a tab whose own save failed still judges by another tab's save" {
+  tab = open_fresh(6)
+  tab.set_storage_full(true)
+  fly(tab, "leaf")
+  tab.set_storage_full(false)
+  restore(tab, backup_c())
+  tab.store(:unsent, "tree", other_tree(3))
+  tab.click("Replace my tree")
+  expect reports(tab) == [too_few(3, 3)] and tab.stored(:unsent, "tree") == other_tree(3)
+}
+
+test "a restore visits the date on which it's agreed to, and a canceled one visits none" {
+  tab = open_fresh(20)
+  fly(tab, "host")
+  saved = tab.stored(:unsent, "tree")
+  wait(15h - 10s)
+  restore(tab, backup_a())
+  wait(15s)
+  if each(true, false) {
+    tab.click("Cancel")
+    expect tab.stored(:unsent, "tree") == saved
+  } else {
+    tab.click("Replace my tree")
+    expect text_of(tab, "#day") == "Sunday, March 21, 2027" and tab.count(css(".tile")) == 9
+  }
+}
+
+test "other tabs follow a restore, and the practice tree is left alone" {
+  tab = open_fresh(6)
+  other = open_tab("/")
+  for button in ["Practice", "My tree"] { other.click(button) }
+  other.type("Today’s word", "leaf")
+  practice = tab.stored(:local, "practice") else panic("no practice tree was saved")
+
+  choose_file(tab, backup_a())
+  expect kites_drawn(other) == ["MOUSE", "SELF"] and other.value("Today’s word") == ""
+  fly(other, "fail")
+  expect kites_drawn(tab) == ["MOUSE", "SELF", "FAIL"]
+    and tab.stored(:local, "practice") == practice
+}
+
+test "a restore sets a damaged save aside, and takes its notice from every tab" {
+  tab = open_fresh(5)
+  tab.store(:unsent, "tree", "scribble")
+  tab.reload()
+  other = open_tab("/")
+
+  tab.set_storage_full(true)
+  choose_file(tab, backup_a())
+  expect reports(tab) == [unsaved] and tab.stored(:unsent, "tree") == "scribble"
+  for page in [tab, other] { expect page.has_text(role(:alert), "couldn't be read") }
+
+  tab.set_storage_full(false)
+  choose_file(tab, backup_a())
+  expect tab.stored(:unsent, "tree.unread") == "scribble"
+  for page in [tab, other] {
+    expect kites_drawn(page) == ["MOUSE", "SELF"] and page.count(role(:alert)) == 0
+  }
+}
+
+test "another tab's kite doesn't take the notice of a damaged save away" {
+  tab = open_fresh(5)
+  tab.store(:unsent, "tree", "scribble")
+  tab.reload()
+  fly(open_tab("/"), "leaf")
+  expect kites_drawn(tab) == ["LEAF"] and tab.has_text(role(:alert), "couldn't be read")
 }

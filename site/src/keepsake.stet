@@ -32,6 +32,9 @@ pub table Recovery | label: Str {
 
 pub var recovery: Recovery? = none
 
+// This is how other tabs tell a restore from a new kite, which leaves their notice up.
+live restored_at = storage.slot("restored_at", 0, shows_notice: false, on.outside_change: @recovery = none)
+
 fn read_calendar() -> DayNumber {
   date = locale.local_date(Clock.now()) else panic("the device's clock has no date")
   date.day_number()
@@ -79,6 +82,7 @@ pub fn restore(brought: Tree, agreed: [Kite]) fails backup.Objection | NotSaved 
   if @store.has_failed { @store.set(restored) } else { @store.read_again() }
   @calendar_day = today
   @recovery = none
+  @restored_at.set(Clock.now().ms())
 }
 
 // This goes around the slot, which would keep a tree that it couldn't save, and save it later.
