@@ -1,5 +1,5 @@
 #!/usr/bin/env python3
-"""Flies a kite in the built page, kills Chromium, and checks that the kite is still there.
+"""Flies a kite or restores a backup in the built page, kills Chromium, and checks the tree is kept.
 
 A page test can close a tab, but can't kill its browser. Run this from the project's top.
 """
@@ -7,6 +7,7 @@ import fcntl, functools, http.server, json, os, signal, subprocess, tempfile, th
 
 NOON_ON_MARCH_1_2027 = 1_803_902_400_000
 DAY = 86_400_000
+BACKUP = "site/src/saves/first_backup.json"
 
 
 class Browser:
@@ -58,6 +59,12 @@ class Browser:
         self.evaluate("document.querySelector('.composer .primary').click()")
         time.sleep(2)
 
+    def restore(self, path):
+        field = self.call("Runtime.evaluate", expression="document.querySelector('input[type=file]')")
+        self.call("DOM.setFileInputFiles", files=[os.path.abspath(path)],
+                  objectId=field["result"]["objectId"])
+        time.sleep(2)
+
     def kites(self):
         return self.evaluate("[...document.querySelectorAll('.kite')].map(kite => kite.ariaLabel)")
 
@@ -79,13 +86,14 @@ with tempfile.TemporaryDirectory() as folder:
     threading.Thread(target=server.serve_forever, daemon=True).start()
 
     # The second visit is on a later date, so the page saves as soon as it opens.
-    for days, word, expected in [(0, "define", ["DEFINE"]), (2, None, ["DEFINE"])]:
-        browser = Browser(f"{folder}/profile", f"http://127.0.0.1:{server.server_port}/", days)
-        try:
-            if word:
-                browser.fly(word)
-            assert browser.kites() == expected, f"day {days}: {browser.kites()} isn't {expected}"
-        finally:
-            browser.kill()
+    for change, given, kite in [(Browser.fly, "define", "DEFINE"), (Browser.restore, BACKUP, "FAIL")]:
+        for days in (0, 2):
+            browser = Browser(f"{folder}/{kite}", f"http://127.0.0.1:{server.server_port}/", days)
+            try:
+                if days == 0:
+                    change(browser, given)
+                assert browser.kites() == [kite], f"day {days}: {browser.kites()} isn't {[kite]}"
+            finally:
+                browser.kill()
 
-print("The kite outlasted the browser.")
+print("The kite and the restored tree outlasted the browser.")

@@ -373,3 +373,34 @@ test "another tab's kite doesn't take the notice of a damaged save away" {
   fly(open_tab("/"), "leaf")
   expect kites_drawn(tab) == ["LEAF"] and tab.has_text(role(:alert), "couldn't be read")
 }
+
+test "a tree of five years comes back in another browser just as it was" {
+  set_time_limit(300s)
+
+  // Its last day is the one that a test's clock starts on.
+  var grown = Tree(march(1) - 1825)
+  for day in 0..1826 {
+    make_visit(edit grown, Visit {
+      choice: u8.wrap(day),
+      gap: if day < 1825 { :next_day } else { :same_day },
+    })
+  }
+
+  home = open_with(grown)
+  phone = open_tab("/", browser: "phone")
+  choose_file(phone, back_up(home))
+  expect reports(phone) == ["Your tree was restored. Its album has 1,826 kites."]
+  phone.reload()
+  expect phone.stored(:unsent, "tree") == json.encode(grown)
+  expect kites_drawn(phone) == grown.kites.filter(kite => kite.is_up()).map(kite => kite.word)
+  for tab in [home, phone] { tab.click("Album") }
+  expect phone.screen() == home.screen()
+}
+
+test "a backup whose dates are at either end of the calendar is restored and shown" {
+  day = each(-719_528, 2_932_896)
+  tab = open_fresh(5)
+  restore(tab, backup_a().replace("{march(5)}", "{day}"))
+  expect reports(tab) == [restored_two] and text_of(tab, "#day") == "Friday, March 5, 2027"
+  expect tab.texts(css("tbody .name")) == ["SELF", "MOUSE"] and tab.count(role(:alert)) == 0
+}
