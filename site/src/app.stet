@@ -25,6 +25,9 @@ claim never uses Storage.set except [
 ]
 
 claim never uses keepsake.restore except [backup_buttons.restore_backup]
+
+// A restore is only allowed to drop kites after a yes.
+claim before keepsake.restore(_, agreed) { agreed.is_empty() or dialog.confirm returned true }
 claim never uses keepsake.save except [keepsake.visit_today, keepsake.fly]
 
 view Page() {

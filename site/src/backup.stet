@@ -22,7 +22,7 @@ pub proof fn every_backup_reads_back(tree: Tree) { claim read(write(tree)) == tr
 // How many kites each album has, counting those that blew away.
 pub data Counts { in_backup: Size, in_album: Size }
 
-pub type Objection = no_more_kites(Counts) | would_drop(Counts, dropped: List<Kite>)
+pub type Obstacle = no_more_kites(Counts) | would_drop(Counts, dropped: List<Kite>) | not_saved
 
 // A kite is known by its word and date, whatever has become of it since.
 fn has_kite(kites: [Kite], kite: Kite) -> Bool {
@@ -38,12 +38,12 @@ pub spec fn is_no_loss(was: Tree, now: Tree, agreed: [Kite]) -> Bool {
 }
 
 // Fails unless the backup may replace `own`. The visitor has `agreed` to drop those kites.
-pub fn check(backup: Tree, own: Tree, agreed: [Kite]) fails Objection {
+pub fn check(backup: Tree, own: Tree, agreed: [Kite]) fails Obstacle {
   claim succeeds == is_no_loss(own, backup, agreed)
 
   counts = Counts { in_backup: backup.kites.size, in_album: own.kites.size }
-  if counts.in_backup <= counts.in_album { fail Objection.no_more_kites(counts) }
+  if counts.in_backup <= counts.in_album { fail Obstacle.no_more_kites(counts) }
 
   dropped = own.kites.filter(kite => not has_kite(backup.kites, kite))
-  if not dropped.all(kite => has_kite(agreed, kite)) { fail Objection.would_drop(counts, dropped) }
+  if not dropped.all(kite => has_kite(agreed, kite)) { fail Obstacle.would_drop(counts, dropped) }
 }

@@ -31,17 +31,17 @@ test "a backup needs more kites than the album, counting those that blew away" {
   expect not bare.kites.any(kite => kite.is_up())
 
   check(bare, lone_mouse(), [])
-  expect check(self_just_flown(), bare, bare.kites) fails Objection.no_more_kites(Counts {
+  expect check(self_just_flown(), bare, bare.kites) fails Obstacle.no_more_kites(Counts {
     in_backup: 2,
     in_album: 2,
   })
 
-  expect check(lone_mouse(), bare, bare.kites) fails Objection.no_more_kites(Counts {
+  expect check(lone_mouse(), bare, bare.kites) fails Obstacle.no_more_kites(Counts {
     in_backup: 1,
     in_album: 2,
   })
 
-  expect check(Tree(march(1)), Tree(march(1)), []) fails Objection.no_more_kites(_)
+  expect check(Tree(march(1)), Tree(march(1)), []) fails Obstacle.no_more_kites(_)
 }
 
 test "a kite is dropped only by agreement, even if the backup has its word or its date" {
@@ -51,8 +51,8 @@ test "a kite is dropped only by agreement, even if the backup has its word or it
   backup.fly(if own.today == march(5) { "SELF" } else { "LEAF" })
 
   counts = Counts { in_backup: 2, in_album: 1 }
-  expect check(backup, own, []) fails Objection.would_drop(counts, own.kites)
-  expect check(backup, own, backup.kites) fails Objection.would_drop(counts, own.kites)
+  expect check(backup, own, []) fails Obstacle.would_drop(counts, own.kites)
+  expect check(backup, own, backup.kites) fails Obstacle.would_drop(counts, own.kites)
   check(backup, own, own.kites)
 }
 
@@ -65,12 +65,12 @@ test "two trees that part ways are judged as a plain model would" (mine: Visits,
   lacking = own.kites.filter(kite => not names.has("{kite.word} {kite.flown_on}"))
   counts = Counts { in_backup: backup.kites.size, in_album: own.kites.size }
   if backup.kites.size <= own.kites.size {
-    expect check(backup, own, lacking) fails Objection.no_more_kites(counts)
+    expect check(backup, own, lacking) fails Obstacle.no_more_kites(counts)
     return
   }
 
   check(backup, own, lacking)
   if not lacking.is_empty() {
-    expect check(backup, own, lacking[1..]) fails Objection.would_drop(counts, lacking)
+    expect check(backup, own, lacking[1..]) fails Obstacle.would_drop(counts, lacking)
   }
 }

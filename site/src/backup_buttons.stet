@@ -3,10 +3,10 @@ import icons { Icon }
 import uploads
 import widgets/dialog
 import widgets/toasts
-import ./backup { Objection }
-import ./keepsake { NotSaved }
+import ./backup { Counts, Obstacle }
+import ./keepsake
 import ./play
-import ./tree { Kite }
+import ./tree { Kite, Tree }
 import ./wording
 
 fn save_backup() {
@@ -23,40 +23,39 @@ action restore_backup(file: File) {
   brought = (if text is some(whole) { backup.read(whole) } else { none })
     else return await report("That file isn't a backup that can be read.", :error)
 
-  // The tree is judged again after each answer, since another tab may have changed it meanwhile.
+  // The tree is judged again after each yes, since another tab may have changed it meanwhile.
   var agreed = List<Kite>()
-  loop {
-    play.restore(brought, agreed) catch problem {
-      match problem {
-        NotSaved(_) => return await report(
-          "The backup couldn't be saved in this browser, so your tree is as it was.",
-          :error,
-        )
-        Objection(:no_more_kites(counts)) => return await report(
-          "{wording.both_counts(counts)} A backup is only restored if it has more.",
-          :warning,
-        )
-        Objection(:would_drop(counts, dropped)) => {
-          is_agreed = await dialog.confirm(
-            "Replace your tree with the backup?",
-            detail: "{wording.both_counts(counts)} Of yours, {dropped.size.with_commas()} would be dropped: "
-              + "{wording.few(dropped.map(kite => kite.word))}.",
-            accept: "Replace my tree",
-            is_destructive: true,
-          )
-          if not is_agreed { return }
-          agreed.extend(dropped)
-          continue
-        }
-      }
-    }
-
-    break
+  var obstacle = try_to_restore(brought, agreed)
+  while obstacle is some(:would_drop(counts, dropped)) {
+    if not await ask_to_drop(counts, dropped) { return }
+    agreed.extend(dropped)
+    obstacle = try_to_restore(brought, agreed)
   }
 
-  await report(
-    "Your tree was restored. Its album has {wording.kites(brought.kites.size)}.",
-    :success,
+  (news, kind): (Text, toasts.Kind) = match obstacle {
+    none => ("Your tree was restored. Its album has {wording.kites(brought.kites.size)}.", :success)
+    some(:not_saved) =>
+      ("The backup couldn't be saved in this browser, so your tree is as it was.", :error)
+    some(:no_more_kites(counts)) =>
+      ("{wording.both_counts(counts)} A backup is only restored if it has more.", :warning)
+    some(:would_drop(_, _)) => panic("the visitor wasn't asked")
+  }
+
+  await report(news, kind)
+}
+
+fn try_to_restore(brought: Tree, agreed: [Kite]) -> Obstacle? {
+  play.restore(brought, agreed) catch obstacle { return obstacle }
+  none
+}
+
+fn ask_to_drop(counts: Counts, dropped: [Kite]) -> Bool {
+  words = wording.few(dropped.map(kite => kite.word))
+  await dialog.confirm(
+    "Replace your tree with the backup?",
+    detail: "{wording.both_counts(counts)} Of yours, {dropped.size.with_commas()} would be dropped: {words}.",
+    accept: "Replace my tree",
+    is_destructive: true,
   )
 }
 

@@ -3,8 +3,8 @@ import json
 import locale
 import storage
 import time { DayNumber }
-import ./backup
-import ./tree { Kite, Tree }
+import ./backup { Obstacle }
+import ./tree { Kite, Tree, visited }
 
 const save_key = "tree"
 
@@ -33,7 +33,8 @@ pub table Recovery | label: Str {
 pub var recovery: Recovery? = none
 
 // This is how other tabs tell a restore from a new kite, which leaves their notice up.
-live restored_at = storage.slot("restored_at", 0, shows_notice: false, on.outside_change: @recovery = none)
+live restored_at =
+  storage.slot("restored_at", 0, shows_notice: false, on.outside_change: @recovery = none)
 
 fn read_calendar() -> DayNumber {
   date = locale.local_date(Clock.now()) else panic("the device's clock has no date")
@@ -65,18 +66,13 @@ fn save<E>(change: pure fn(edit Tree) fails E) {
   @store.change(saved => saved.grow(change))
 }
 
-pub data NotSaved {}
-
 // Puts a backup's tree in place of the visitor's, and visits it. If that fails, nothing is changed.
-pub fn restore(brought: Tree, agreed: [Kite]) fails backup.Objection | NotSaved {
-  today = read_calendar()
-  var restored = copy brought
-  restored.visit(today)
-
+pub fn restore(brought: Tree, agreed: [Kite]) fails Obstacle {
   // The tree on show may have a kite that couldn't be saved, so it's judged as well as the save.
   @store.read_again()
-  backup.check(restored, @current, agreed)
-  replace_save(restored, agreed)
+  backup.check(brought, @current, agreed)
+  today = read_calendar()
+  restored = replace_save(brought, today, agreed)
 
   // After a save that failed, the slot takes nothing from storage until it has saved again.
   if @store.has_failed { @store.set(restored) } else { @store.read_again() }
@@ -86,18 +82,37 @@ pub fn restore(brought: Tree, agreed: [Kite]) fails backup.Objection | NotSaved 
 }
 
 // This goes around the slot, which would keep a tree that it couldn't save, and save it later.
-fn replace_save(restored: Tree, agreed: [Kite]) fails backup.Objection | NotSaved {
+fn replace_save(brought: Tree, today: DayNumber, agreed: [Kite]) -> Tree fails Obstacle {
+  // What's saved is the backup after one visit. It's judged by the very text that it replaces.
+  claim before Storage.set_if_unchanged(area, key, was, now) {
+    restored = visited(brought, today)
+    area == :unsent
+      and key == save_key
+      and json.try_decode<Tree>(now) == restored
+      and if was is some(text) and json.try_decode<Tree>(text) is some(own) {
+        backup.is_no_loss(own, restored, agreed)
+      }
+  }
+
+  // That's the only write to a tree, and it took effect just if this succeeds.
+  claim before Storage.set(area, key, _) { area == :unsent and key == unread_key }
+  claim succeeds == Storage.set_if_unchanged returned true
+  claim if succeeds { result == visited(brought, today) }
+
   saved = Storage.get(:unsent, save_key)
   newest = if saved is some(text) { json.try_decode<Tree>(text) } else { none }
+  restored = visited(brought, today)
   if newest is some(own) { backup.check(restored, own, agreed) }
 
   is_damaged = saved is not none and newest is none
   set_aside = Storage.get(:unsent, unread_key)
-  if is_damaged and not Storage.set(:unsent, unread_key, saved) { fail NotSaved {} }
+  if is_damaged and not Storage.set(:unsent, unread_key, saved) { fail Obstacle.not_saved }
   if not Storage.set_if_unchanged(:unsent, save_key, saved, json.encode(restored)) {
     if is_damaged { _ = Storage.set(:unsent, unread_key, set_aside) }
-    fail NotSaved {}
+    fail Obstacle.not_saved
   }
+
+  restored
 }
 
 task check_calendar_regularly {

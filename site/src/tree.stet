@@ -263,7 +263,7 @@ fn blow(edit kites: List<Kite>, edit knots: List<Knot>, night: DayNumber) {
 // each change that the page passes to it.
 pub fn Tree.grow<E>(edit self, change: pure fn(edit Tree) fails E) { change(edit self) }
 
-fn visited(tree: Tree, day: DayNumber) -> Tree {
+pub fn visited(tree: Tree, day: DayNumber) -> Tree {
   var later = copy tree
   later.visit(day)
   later
