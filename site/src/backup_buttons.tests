@@ -404,3 +404,12 @@ test "a backup whose dates are at either end of the calendar is restored and sho
   expect reports(tab) == [restored_two] and text_of(tab, "#day") == "Friday, March 5, 2027"
   expect tab.texts(css("tbody .name")) == ["SELF", "MOUSE"] and tab.count(role(:alert)) == 0
 }
+
+test "an open page's last copy of a damaged save isn't given up for an older backup" {
+  tab = open_with(mouse_and_self())
+  fly(tab, "fail")
+  tab.store(:unsent, "tree", "scribble", is_heard: each(true, false))
+  restore(tab, backup_a())
+  expect reports(tab) == [too_few(2, 3)] and kites_drawn(tab) == ["MOUSE", "SELF", "FAIL"]
+  expect tab.stored(:unsent, "tree") == "scribble"
+}

@@ -1,12 +1,12 @@
 import json
+import page
 import test_tabs { BrowserTab, open_blank_tab, open_tab, role, wait }
 import ./samples { lone_mouse, march, mouse_and_self }
 import ./visits { come_back, kites_drawn }
 
-with test_tabs
-
 // A page test can't kill its browser, so slow/killed_browser.py checks that this area is enough.
-test "each change to the tree is saved at once, in the area that outlasts a killed browser" {
+test "each change to the tree is saved at once, in the area that outlasts a killed browser"
+    with test_tabs {
   set_time_limit(120s)
   is_left_open = each(true, false)
   var tab = open_tab("/")
@@ -38,7 +38,7 @@ fn open_after_upgrade(earlier: Str) -> BrowserTab {
   tab
 }
 
-test "an earlier release's tree is carried over once, and is left as it was" {
+test "an earlier release's tree is carried over once, and is left as it was" with test_tabs {
   earlier = json.encode(lone_mouse())
   first = open_after_upgrade(earlier)
   expect first.stored(:unsent, "tree") == earlier
@@ -49,7 +49,7 @@ test "an earlier release's tree is carried over once, and is left as it was" {
   expect tab.stored(:local, "tree") == earlier
 }
 
-test "an earlier release's damaged save is reported once, and is left as it was" {
+test "an earlier release's damaged save is reported once, and is left as it was" with test_tabs {
   tab = open_after_upgrade("scribble")
   expect tab.has_text(role(:alert), "so this is a new one.")
   visits.fly(tab, "leaf")
@@ -58,18 +58,56 @@ test "an earlier release's damaged save is reported once, and is left as it was"
   expect tab.stored(:local, "tree") == "scribble"
 }
 
-test "if the save is damaged later, the earlier release's tree is the last copy" {
+test "if the save is damaged later, the earlier release's tree is the last copy" with test_tabs {
   tab = open_after_upgrade(json.encode(lone_mouse()))
   tab.store(:unsent, "tree", "scribble")
   tab.reload()
   expect kites_drawn(tab) == ["MOUSE"] and tab.has_text(role(:alert), "the last copy")
 }
 
-test "an earlier release's tree is still shown if there's no room to carry it over" {
+test "an earlier release's tree is still shown if there's no room to carry it over" with test_tabs {
   tab = open_blank_tab()
   wait(24h * 4)
   tab.store(:local, "tree", json.encode(lone_mouse()))
   tab.set_storage_full(true)
   tab.visit("/")
   expect kites_drawn(tab) == ["MOUSE"] and tab.has_text(role(:alert), "couldn't be saved")
+}
+
+// Storage that has room for short texts, but not for a tree.
+type NearlyFull { texts: Map<Text, Text> = Map() }
+
+NearlyFull is Storage {
+  fn get(self, _area: page.StorageArea, key: Str) -> Text? { @texts.get(key) }
+
+  fn set(edit self, _area: page.StorageArea, key: Str, value: Str?) -> Bool {
+    if value is some(text) { @texts[key] = text } else { _ = @texts.swap_remove(key) }
+    true
+  }
+
+  fn set_if_unchanged(
+    edit self,
+    _area: page.StorageArea,
+    _key: Str,
+    _old: Str?,
+    _value: Str,
+  ) -> Bool {
+    false
+  }
+
+  fn keys(self, _area: page.StorageArea) -> List<Text> { @texts.keys().sorted() }
+  fn get_file(self, _key: Str) -> Storage.get_file { :missing }
+  fn set_file(self, _key: Str, _file: File?) -> Bool { false }
+  fn files(self, _prefix: Str) -> List<(Text, File)>? { [] }
+}
+
+test "a restore that sets damaged text aside, and then finds no room, puts back what was there" {
+  set_aside: Text? = each(none, some("older scribble"))
+  with Storage = NearlyFull {} {
+    _ = Storage.set(:unsent, "tree", "scribble")
+    _ = Storage.set(:unsent, "tree.unread", set_aside)
+    expect replace_save(mouse_and_self(), march(6), []) fails :not_saved
+    expect Storage.get(:unsent, "tree") == "scribble"
+    expect Storage.get(:unsent, "tree.unread") == set_aside
+  }
 }
