@@ -29,7 +29,7 @@ fn entry_for(grown: Tree, kite: Kite) -> Entry {
 
 fn status(entry: Entry) -> Text {
   night = entry.lost_on else return "In the tree"
-  "Blew away {day_name(night.day_number(), :month_and_day)}"
+  "Blew away {day_name(night.day_number(), :medium)}"
 }
 
 fn day_name(day: Int, style: DateStyle) -> Text {

@@ -12,8 +12,8 @@ test "the album keeps every kite, and counts no wind for days away" {
   tab.click("Album")
   expect tab.texts(css("tbody tr")) == [
     "FAIL Mar 6, 2027 In the tree 3",
-    "SELF Mar 5, 2027 Blew away Mar 6 1",
-    "MOUSE Mar 4, 2027 Blew away Mar 6 2",
+    "SELF Mar 5, 2027 Blew away Mar 6, 2027 1",
+    "MOUSE Mar 4, 2027 Blew away Mar 6, 2027 2",
   ]
 }
 
@@ -42,7 +42,7 @@ test "sorted by what became of them, a kite that was lost in March comes before 
   tab = open_with(grown)
   for button in ["Album", "Now"] { tab.click(button) }
   expect tab.texts(css("tbody tr > :nth-child(3)"))
-    == ["Blew away Mar 6", "Blew away Mar 6", "Blew away Apr 19"]
+    == ["Blew away Mar 6, 2027", "Blew away Mar 6, 2027", "Blew away Apr 19, 2027"]
 }
 
 test "an empty album says what it's for, and keys in it spell nothing" {

@@ -105,7 +105,7 @@ test "the wind of a backup's own date can take its kites" {
   restore(tab, backup_b())
   expect reports(tab) == [restored_two]
   expect tab.texts(css("tbody tr"))
-    == ["SELF Mar 5, 2027 Blew away Mar 6 1", "MOUSE Mar 4, 2027 Blew away Mar 6 2"]
+    == ["SELF Mar 5, 2027 Blew away Mar 6, 2027 1", "MOUSE Mar 4, 2027 Blew away Mar 6, 2027 2"]
 }
 
 test "a backup from a later date meets no wind" {
