@@ -1,5 +1,4 @@
 // The keepsake: every kite that was ever flown, and a picture of the tree to take away.
-import browser
 import fields
 import icons { Icon }
 import locale
@@ -10,6 +9,7 @@ import widgets/dialog
 import ./backup_buttons { RestoreButton, SaveButton }
 import ./kite_art { KiteIcon }
 import ./play
+import ./scene { PictureButton }
 import ./tree { Kite, Tree }
 import ./wording
 
@@ -39,11 +39,6 @@ fn day_name(day: Int, style: DateStyle) -> Text {
   }
 }
 
-fn save_picture() {
-  scene = document.get_element_by_id("scene") else return
-  Files.download(File([scene.outer_html], "kites-{wording.date_of(play.tree.today)}.svg"))
-}
-
 pub view Album(on.close) {
   live entries = play.tree.kites.map(kite => entry_for(play.tree, kite)).reversed()
   live columns = [
@@ -59,7 +54,7 @@ pub view Album(on.close) {
       <h2 id="album">
         if play.mode == :own { "Your album" } else { "Practice album" }
       </h2>
-      <button on.click={save_picture()}><Icon name={icons.download}/>"Save a picture"</button>
+      <PictureButton/>
       <button class="ghost icon" aria-label="Close the album" autofocus on.click={on.close()}>
         <Icon name={icons.x}/>
       </button>

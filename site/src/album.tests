@@ -65,6 +65,23 @@ test "the saved picture is an SVG file with the kites in it" {
   expect saved.contains(">MOUSE<") and saved.contains(">SELF<")
 }
 
+test "a saved picture has no trace of the draft, which is still there afterward" {
+  set_time_limit(120s)
+  tab = open_with(lone_mouse())
+  tab.click("The wind on Saturday: M")
+
+  // SEAL would catch on two things, and keep MOUSE from that night's wind.
+  for draft in ["", "RXK", "SEAL"] {
+    tab.type("Today’s word", draft)
+    for button in ["Album", "Save a picture", "Close the album"] { tab.click(button) }
+    expect tab.value("Today’s word") == draft and tab.texts(css("g.draft text")).join("") == draft
+  }
+
+  pictures = tab.downloads().map(file => file.text())
+  expect pictures.size == 3 and pictures.all(saved => saved == pictures[0])
+  expect pictures[0].contains(">MOUSE<") and not pictures[0].contains("draft")
+}
+
 test "the practice album counts days from its own start" {
   tab = open_tab("/")
   for button in ["Practice", "Start over", "Next day", "Grow a week", "Album"] { tab.click(button) }

@@ -12,11 +12,12 @@ pub data Thread { key knot: Knot, from: Point, to: Point, tied_on: Int, is_draft
 
 pub data Picture { kites: List<HungKite>, threads: List<Thread>, scale: F64 }
 
-// Until today's kite is flown, it's shown with as much of the `draft` as fits its tail.
-pub fn Picture.new(tree: Tree, draft: Str) -> Picture {
+// Until today's kite is flown, it's shown with as much of the `draft` as fits its tail. With no
+// draft, it's left out.
+pub fn Picture.new(tree: Tree, draft: Str?) -> Picture {
   var all = copy tree.kites, whole = copy tree.knots
-  if tree.todays_kite() is none {
-    tail = draft.first_bytes(dictionary.longest)
+  if tree.todays_kite() is none and draft is some(spelled) {
+    tail = spelled.first_bytes(dictionary.longest)
     all.push(Kite { word: tail, flown_on: tree.today })
     whole.append(tree.knots_for(tail))
   }

@@ -1,4 +1,6 @@
 // The picture of the tree and its kites.
+import browser
+import icons { Icon }
 import ./almanac
 import ./chain
 import ./dictionary
@@ -7,16 +9,20 @@ import ./gust { Gust }
 import ./kite_art { KiteArt, Ribbon, dye_on }
 import ./knots { Branch, Knot }
 import ./layout
-import ./outlook { Night }
+import ./outlook { Night, Outlook }
 import ./picture { HungKite, Picture, Thread }
 import ./play
 import ./scenery { Scenery }
+import ./wording
 
-live drawn = Picture(play.tree, play.word)
+// While its picture is taken, the tree is drawn as if there were no draft.
+live is_posing = save_picture.running
+live drawn = Picture(play.tree, if @is_posing { none } else { some(play.word) })
+live week = if @is_posing { Outlook(play.tree) } else { play.week }
 live is_dusk = play.tree.todays_kite() is not none
 
 // What will have gone by the end of the night that's chosen in the forecast.
-live nights_shown: List<Night> = play.week.nights[..=play.night_shown]
+live nights_shown: List<Night> = @week.nights[..=play.night_shown]
 live winds_shown = @nights_shown.filter_map(night => night.wind)
 live doomed = @nights_shown.flat_map(night => night.kites_lost)
 
@@ -27,6 +33,18 @@ live lit_knots = @drawn.threads.map(thread => thread.knot).filter(knot => {
 
 fn is_holding(knot: Knot) -> Bool { play.chosen_chain.any(link => link.knot == knot) }
 
+action save_picture() {
+  skip if running
+
+  await next_draw()
+  scene = document.get_element_by_id("scene") else return
+  Files.download(File([scene.outer_html], "kites-{wording.date_of(play.tree.today)}.svg"))
+}
+
+pub view PictureButton() {
+  <button on.click={save_picture()}><Icon name={icons.download}/>"Save a picture"</button>
+}
+
 pub view Scene() {
   <svg
     id="scene"
@@ -35,7 +53,7 @@ pub view Scene() {
     role="group"
     aria-label="The tree"
   >
-    <Scenery day={play.tree.today} is_dusk={@is_dusk} wind={play.week.nights[0].wind}/>
+    <Scenery day={play.tree.today} is_dusk={@is_dusk} wind={@week.nights[0].wind}/>
     <g fill="none" stroke-linecap="round">
       for thread in @drawn.threads { <ThreadLine thread={thread}/> }
     </g>
