@@ -5,6 +5,8 @@ import ./outlook { Night, Risk }
 import ./play
 import ./wording
 
+const most_risks = 5
+
 live risks = outlook.risks(play.tree)
 
 pub view Forecast() {
@@ -15,14 +17,24 @@ pub view Forecast() {
     </div>
     <p id="night">{wording.night_ahead(play.tree, play.week, play.night_shown, play.word)}</p>
   </section>
-  if not @risks.is_empty() {
-    <section aria-labelledby="loose">
-      <h3 id="loose">"Coming loose"</h3>
-      <ul class="risks">
-        for risk in @risks { <RiskRow risk={risk}/> }
-      </ul>
-    </section>
-  }
+  if not @risks.is_empty() { <ComingLoose key={(play.mode, play.tree.today)}/> }
+}
+
+view ComingLoose() {
+  var shows_all = false
+  live rest = @risks.size - most_risks
+
+  <section aria-labelledby="loose">
+    <h3 id="loose">"Coming loose"</h3>
+    <ul class="risks">
+      for place, risk in @risks if @shows_all or place < most_risks { <RiskRow risk={risk}/> }
+    </ul>
+    if @rest > 0 {
+      <button class="ghost small" aria-expanded={@shows_all} on.click={@shows_all = not @shows_all}>
+        if @shows_all { "Show fewer" } else { "Show {@rest} more" }
+      </button>
+    }
+  </section>
 }
 
 view NightButton(ahead: Size, night: Night) {

@@ -1,6 +1,8 @@
 import json
 import test_tabs { css }
-import ./samples { lone_mouse, mouse_and_self }
+import ./outlook { Outlook }
+import ./samples { lone_mouse, march, mouse_and_self }
+import ./tree { Tree }
 import ./visits { come_back, open_with, text_of }
 
 with test_tabs
@@ -65,4 +67,32 @@ test "when the clock is put back, a night whose wind has blown is shown as calm"
   expect text_of(tab, ".night b") == "–MQZPAHB"
   expect text_of(tab, "#night") == "It will be calm tonight, since that wind has blown already."
   expect text_of(tab, ".night:nth-child(2) .toll") == "−2"
+}
+
+// The first morning of strong play on which just `count` kites are coming loose.
+fn tree_with_risks(count: Int) -> Tree {
+  var grown = Tree(march(1))
+  while Outlook(grown).nights.sum(night => night.kites_lost.size) != count {
+    outlook.play_days(edit grown, 1)
+  }
+
+  grown
+}
+
+test "beyond five, the kites that are coming loose are counted, and shown when asked for" {
+  count = each(5, 6, 9)
+  grown = tree_with_risks(count)
+  soonest_first =
+    Outlook(grown).nights.flat_map(night => night.kites_lost).map(kite => grown.kites[kite].word)
+  tab = open_with(grown)
+  expect tab.texts(css(".risks button")) == soonest_first[..5]
+  if count == 5 {
+    expect tab.count(css(".risks + button")) == 0
+    return
+  }
+
+  tab.press_in("Show {count - 5} more", "enter")
+  expect tab.texts(css(".risks button")) == soonest_first and tab.is_focused("Show fewer")
+  tab.press("enter")
+  expect tab.texts(css(".risks button")) == soonest_first[..5]
 }
