@@ -64,3 +64,31 @@ pub fn make_visit(edit grown: Tree, visit: Visit) {
   if visit.choice is some(choice) and chosen_word(grown, choice) is some(word) { grown.fly(word) }
   grown.visit(grown.today + visit.gap.days)
 }
+
+// Makes each visit in turn, which is a day of March and its word, or "" for none.
+pub fn visited_on(visits: [(Int, Str)]) -> Tree {
+  var grown = Tree(march(visits[0].0))
+  for (day, word) in visits {
+    grown.visit(march(day))
+    if not word.is_empty() { grown.fly(word) }
+  }
+
+  grown
+}
+
+// MOUSE and SELF have blown away. It's March 20, and HOST has just joined FAIL and MILES.
+pub fn five_kites() -> Tree {
+  visited_on([(4, "MOUSE"), (5, "SELF"), (6, "FAIL"), (7, "MILES"), (10, ""), (20, "HOST")])
+}
+
+// The same, as if MILES's knot on LEAF had been cut out of its save by hand.
+pub fn five_kites_edited() -> Tree {
+  var saved = five_kites().stand_in()
+  saved.knots.retain(knot => knot.hold != :branch(:leaf))
+  Tree.from_stand_in(saved) else panic("the tree was refused")
+}
+
+// THINE was flown last, once the clock had been put back from March 7 to March 3.
+pub fn clock_put_back() -> Tree {
+  visited_on([(4, "MOUSE"), (5, "SELF"), (6, "FAIL"), (7, ""), (3, "THINE")])
+}
