@@ -1,7 +1,10 @@
 import json
 import test_tabs { BrowserTab, css, open_blank_tab, open_tab, role, wait }
-import ./samples { Visit, make_visit, lone_mouse, march, mouse_and_self, self_just_flown }
-import ./tree { Tree }
+import ./samples {
+  Visit, as_first_released, done_after_its_wind, lone_mouse, make_visit, march, mouse_and_self,
+  self_just_flown,
+}
+import ./tree { Tree, visited }
 import ./visits { come_back, fly, kites_drawn, open_on, open_with, text_of }
 
 with test_tabs
@@ -412,4 +415,10 @@ test "an open page's last copy of a damaged save isn't given up for an older bac
   restore(tab, backup_a())
   expect reports(tab) == [too_few(2, 3)] and kites_drawn(tab) == ["MOUSE", "SELF", "FAIL"]
   expect tab.stored(:unsent, "tree") == "scribble"
+}
+
+test "a restore saves the order of the first release's kites" {
+  tab = open_fresh(5)
+  choose_file(tab, backup.write(as_first_released(done_after_its_wind())))
+  expect tab.stored(:unsent, "tree") == json.encode(visited(done_after_its_wind(), march(5)))
 }

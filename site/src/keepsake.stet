@@ -4,6 +4,7 @@ import locale
 import storage
 import time { DayNumber }
 import ./backup { Obstacle }
+import ./order
 import ./tree { Kite, Tree, visited }
 
 const save_key = "tree"
@@ -63,7 +64,14 @@ fn save<E>(change: pure fn(edit Tree) fails E) {
     @recovery = if @current.kites.is_empty() { :new_tree } else { :last_copy }
   }
 
-  @store.change(saved => saved.grow(change))
+  // A wind may take the knots that show the order of the first release's kites, so that's written
+  // down along with the tree's first change.
+  @store.change(saved => {
+    ordered = order.filled_in(saved)
+    var grown = copy ordered
+    grown.grow(change)
+    if grown != ordered { saved = grown }
+  })
 }
 
 // Puts a backup's tree in place of the visitor's, and visits it. If that fails, nothing is changed.
@@ -72,7 +80,7 @@ pub fn restore(brought: Tree, agreed: [Kite]) fails Obstacle {
   @store.read_again()
   backup.check(brought, @current, agreed)
   today = read_calendar()
-  restored = replace_save(brought, today, agreed)
+  restored = replace_save(order.filled_in(brought), today, agreed)
 
   // After a save that failed, the slot takes nothing from storage until it has saved again.
   if @store.has_failed { @store.set(restored) } else { @store.read_again() }

@@ -1,8 +1,8 @@
 import json
 import page
 import test_tabs { BrowserTab, open_blank_tab, open_tab, role, wait }
-import ./samples { lone_mouse, march, mouse_and_self }
-import ./visits { come_back, kites_drawn }
+import ./samples { as_first_released, done_after_its_wind, lone_mouse, march, mouse_and_self }
+import ./visits { come_back, kites_drawn, open_with }
 
 // A page test can't kill its browser, so slow/killed_browser.py checks that this area is enough.
 test "each change to the tree is saved at once, in the area that outlasts a killed browser"
@@ -72,6 +72,13 @@ test "an earlier release's tree is still shown if there's no room to carry it ov
   tab.set_storage_full(true)
   tab.visit("/")
   expect kites_drawn(tab) == ["MOUSE"] and tab.has_text(role(:alert), "couldn't be saved")
+}
+
+test "the order of the first release's kites is saved with the first change" with test_tabs {
+  grown = done_after_its_wind()
+  tab = open_with(as_first_released(grown))
+  expect tab.stored(:unsent, "tree") == json.encode(as_first_released(grown))
+  expect come_back(tab, 1).stored(:unsent, "tree") == json.encode(visited(grown, march(2)))
 }
 
 // Storage that has room for short texts, but not for a tree.

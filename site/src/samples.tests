@@ -92,3 +92,13 @@ pub fn five_kites_edited() -> Tree {
 pub fn clock_put_back() -> Tree {
   visited_on([(4, "MOUSE"), (5, "SELF"), (6, "FAIL"), (7, ""), (3, "THINE")])
 }
+
+// The first release didn't save `winds_before`.
+pub fn as_first_released(grown: Tree) -> Tree {
+  var saved = grown.stand_in()
+  for edit kite in saved.kites { kite.winds_before = none }
+  Tree.from_stand_in(saved) else panic("the tree was refused")
+}
+
+// DONE was flown on March 1 after that night's O wind, as only its knot at ON shows.
+pub fn done_after_its_wind() -> Tree { visited_on([(1, ""), (2, ""), (1, "DONE")]) }

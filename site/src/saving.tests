@@ -3,7 +3,7 @@ import json
 import ./chain
 import ./knots { Knot, Pair }
 import ./picture { Picture }
-import ./samples { Visits, make_visit, march, mouse_and_self }
+import ./samples { Visits, as_first_released, make_visit, march, mouse_and_self }
 import ./tree { Tree }
 
 // The first release wrote this. Visitors have such text in their browsers, so never edit it.
@@ -19,13 +19,6 @@ test "a save from the first release still reads, with its days away and its cloc
   grown.fly("DEFINE")
   grown.visit(march(2))
   expect json.try_decode<Tree>(first_release) == as_first_released(grown)
-}
-
-// The first release didn't save `winds_before`.
-fn as_first_released(grown: Tree) -> Tree {
-  var saved = grown.stand_in()
-  for edit kite in saved.kites { kite.winds_before = none }
-  Tree.from_stand_in(saved) else panic("the tree was refused")
 }
 
 test "the first release's kites have their winds counted, if no clock went back" (visits: Visits) {

@@ -117,6 +117,16 @@ pub fn Tree.winds_weathered(self, kite: Kite) -> Int {
   max(end - first, 0)
 }
 
+// The same tree, in which each kite that didn't know how many winds came before it has been told.
+pub fn Tree.with_winds_before(self, counts: [Size]) -> Tree {
+  var kites = copy @kites
+  for number in 0..kites.size {
+    if kites[number].winds_before is none { kites[number].winds_before = counts[number] }
+  }
+
+  Tree { ..self, kites }
+}
+
 pub fn Tree.word_on(self, hold: Hold) -> Text {
   match hold {
     :branch(branch) => branch.word
