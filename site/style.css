@@ -13,6 +13,8 @@
   --faint-ink: #6f6151;
   --frayed: #b3301c;
   --held: #276b38;
+  --past-paper: #efdfbd;
+  --past-ink: #6b4a22;
 }
 
 html, body, .page { background: var(--paper); color: var(--ink); }
@@ -59,6 +61,20 @@ h1 img { width: 2rem; }
 
 .frame { grid-area: frame; position: sticky; top: 1rem; }
 .frame .zoomable-frame { border-radius: 18px; }
+.frame.past .zoomable-frame { box-shadow: 0 0 0 4px var(--past-ink); }
+
+.past-mark {
+  position: absolute;
+  top: 0.6rem;
+  left: 0.6rem;
+  margin: 0;
+  padding: 0.15rem 0.7rem;
+  border-radius: 1rem;
+  background: var(--past-ink);
+  color: var(--card-paper);
+  font: italic 700 1rem var(--font-heading);
+  pointer-events: none;
+}
 
 @media (max-width: 56rem) {
   .page { padding-inline: 0.75rem; }

@@ -11,3 +11,7 @@ h2 { flex: 1; font-size: 1.4rem; }
 }
 
 .name { display: flex; align-items: center; gap: 0.5rem; font-weight: 700; letter-spacing: 0.08em; }
+.name button { width: auto; letter-spacing: inherit; text-decoration: underline dotted #a1846b; text-underline-offset: 3px; }
+
+.no-past { margin-block: 0.75rem; color: var(--faint-ink); }
+.look-back { margin-block: 0.75rem 0; }

@@ -1,13 +1,12 @@
 // The keepsake: every kite that was ever flown, and a picture of the tree to take away.
 import fields
 import icons { Icon }
-import locale
-import messages { DateStyle }
 import time { Date }
 import extra/data_table
 import widgets/dialog
 import ./backup_buttons { RestoreButton, SaveButton }
 import ./kite_art { KiteIcon }
+import ./look
 import ./play
 import ./scene { PictureButton }
 import ./tree { Kite, Tree }
@@ -29,18 +28,11 @@ fn entry_for(grown: Tree, kite: Kite) -> Entry {
 
 fn status(entry: Entry) -> Text {
   night = entry.lost_on else return "In the tree"
-  "Blew away {day_name(night.day_number(), :medium)}"
-}
-
-fn day_name(day: Int, style: DateStyle) -> Text {
-  match play.mode {
-    :own => locale.date(wording.date_of(day), style)
-    :practice => "day {play.tree.blown.count(night => night < day) + 1}"
-  }
+  "Blew away {play.day_name(night.day_number(), :medium)}"
 }
 
 pub view Album(on.close) {
-  live entries = play.tree.kites.map(kite => entry_for(play.tree, kite)).reversed()
+  live entries = look.ordered.kites.map(kite => entry_for(look.ordered, kite)).reversed()
   live columns = [
     data_table.column("word", "Kite"),
     data_table.column("flown_on", "Flown"),
@@ -48,6 +40,16 @@ pub view Album(on.close) {
     data_table.column("winds", "Winds weathered", numeric: true),
   ]
   live table = data_table.table(@entries, entry => "{entry.flown_on}", @columns)
+
+  fn open_day(number: Size) {
+    look.open(number)
+    on.close()
+    Window.focus("days")
+  }
+
+  fn open_row(entry: Entry) {
+    open_day(play.tree.kites.find_where(kite => kite.flown_on == entry.flown_on) else return)
+  }
 
   <dialog.Dialog class="album" aria-labelledby="album" on.close={on.close()}>
     <header>
@@ -59,6 +61,13 @@ pub view Album(on.close) {
         <Icon name={icons.x}/>
       </button>
     </header>
+    if look.past is none {
+      <p class="no-past">"This tree's past can't be shown."</p>
+    } else if not @entries.is_empty() {
+      <button class="primary look-back" on.click={open_day(0)}>
+        <Icon name={icons.history}/>"Look back"
+      </button>
+    }
     if play.mode == :own {
       <div class="backups">
         <p>"Your tree is kept only in this browser."</p>
@@ -74,9 +83,20 @@ pub view Album(on.close) {
       view cell(entry, field) {
         match field {
           "word" => <span class="name">
-            <KiteIcon word={entry.word} day={entry.flown_on} size={34}/>{entry.word}
+            <KiteIcon word={entry.word} day={entry.flown_on} size={34}/>
+            if look.past is none {
+              {entry.word}
+            } else {
+              <button
+                class="plain row-link"
+                aria-label="{entry.word}’s day, {play.day_name(entry.flown_on, :medium)}"
+                on.click={open_row(entry)}
+              >
+                {entry.word}
+              </button>
+            }
           </span>
-          "flown_on" => "{day_name(entry.flown_on, :medium)}"
+          "flown_on" => "{play.day_name(entry.flown_on, :medium)}"
           "lost_on" => "{status(entry)}"
           else => "{@table.cell_text(entry, field)}"
         }

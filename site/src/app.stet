@@ -10,6 +10,8 @@ import ./desk { Desk }
 import ./help { Help }
 import ./keepsake
 import ./kite_card { KiteCard }
+import ./look
+import ./past_desk { PastDesk }
 import ./play
 import ./practice
 import ./scene { Scene }
@@ -42,9 +44,10 @@ view Page() {
       </p>
     }
     <tabs.Panel id="trees" class="grove">
-      <Desk/>
-      <div id="frame" class="frame">
+      if look.is_on { <PastDesk/> } else { <Desk/> }
+      <div id="frame" class="frame" class.past={look.is_on}>
         <Zoomable label="Picture of the tree" most={4.0}><Scene/></Zoomable>
+        if look.is_on { <p class="past-mark">"The past"</p> }
         if play.chosen_kite is some(number) { <KiteCard number={number}/> }
       </div>
     </tabs.Panel>

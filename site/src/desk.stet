@@ -5,23 +5,21 @@ import ./backup_buttons { RestoreButton }
 import ./composer { Composer }
 import ./forecast { Forecast }
 import ./kite_art { KiteIcon }
+import ./look
 import ./play
 import ./practice
 import ./wording
 
-live date = wording.date_of(play.tree.today)
+live date = wording.date_of(look.tree.today)
 
 live title = match play.mode {
   :own => locale.date(@date, :full)
-  :practice => "{locale.date(@date, :weekday)}, practice day {play.tree.blown.size + 1}"
+  :practice => "{locale.date(@date, :weekday)}, practice day {look.tree.blown.size + 1}"
 }
 
 pub view Desk() {
-  <section class="desk" tabindex="-1" aria-labelledby="day">
-    <hgroup>
-      <h2 id="day">{@title}</h2>
-      <Tally/>
-    </hgroup>
+  <section id="desk" class="desk" tabindex="-1" aria-labelledby="day">
+    <Heading/>
     if play.mode == :practice { <PracticeButtons/> }
     if play.is_out_of_date {
       <div class="note">
@@ -50,14 +48,21 @@ pub view Desk() {
   </section>
 }
 
+pub view Heading() {
+  <hgroup>
+    <h2 id="day">{@title}</h2>
+    <Tally/>
+  </hgroup>
+}
+
 view Tally() {
-  live kites = play.tree.kites.count(kite => kite.is_up())
+  live kites = look.tree.kites.count(kite => kite.is_up())
 
   <p id="tally">
     if @kites == 0 {
       "Nothing hangs here but the ribbons on the branches."
     } else {
-      "{@kites.with_noun("kite", "kites")}, held by {play.tree.knots.size.with_noun("knot", "knots")}"
+      "{@kites.with_noun("kite", "kites")}, held by {look.tree.knots.size.with_noun("knot", "knots")}"
     }
   </p>
 }

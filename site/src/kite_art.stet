@@ -66,6 +66,16 @@ pub view KiteArt(word: Str, room: Size, dye: Dye, perch: Perch) {
   </g>
 }
 
+// Goes behind a kite, to pick it out.
+pub view Glow(word: Str, perch: Perch) {
+  live spine = path_through([perch.offset(-2.4), perch.offset(F64(word.size - 1))])
+
+  <g class="glow" transform="translate({perch.at}) scale({perch.scale})" stroke-linecap="round">
+    <path d={@spine} stroke="#e9a820" stroke-width="78"/>
+    <path d={@spine} stroke="#fff3b8" stroke-width="72"/>
+  </g>
+}
+
 pub view Ribbon(branch: Branch) {
   live perch = layout.ribbon_perch(branch)
 

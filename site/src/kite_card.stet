@@ -1,26 +1,31 @@
-// What holds the chosen kite, and how long it has.
+// What holds the chosen kite, and how long it has, or on a past day what became of it.
 import icons { Icon }
 import ./chain
+import ./look
 import ./play
 import ./wording
 
-pub view KiteCard(number: Size) {
-  live own_knots = play.tree.knots.filter(knot => chain.leaving(number, knot) is not none)
+fn fate(number: Size) -> Text {
+  if not look.is_on { return wording.fate(play.tree, play.week, number) }
+  night = play.tree.kites[number].lost_on else return "It’s still in the tree."
+  "It blew away on {play.day_name(night, :long)}."
+}
 
-  kite = play.tree.kites.get(number) else return
+pub view KiteCard(number: Size) {
+  live own_knots = look.tree.knots.filter(knot => chain.leaving(number, knot) is not none)
+
+  kite = look.tree.kites.get(number) else return
 
   <aside class="kite-card" aria-label="About {kite.word}" aria-live="polite">
     <p class="chain">
       <b>{kite.word}</b>
       for link in play.chosen_chain {
         <span class="pair">" {link.knot.pair.text()} "</span>
-        <b>{play.tree.word_on(link.to)}</b>
+        <b>{look.tree.word_on(link.to)}</b>
       }
       " branch"
     </p>
-    <p class="details">
-      "It has {@own_knots.size.with_noun("knot", "knots")}. {wording.fate(play.tree, play.week, number)}"
-    </p>
+    <p class="details">"It has {@own_knots.size.with_noun("knot", "knots")}. {fate(number)}"</p>
     <button class="ghost icon" aria-label="Close" on.click={play.choose(none)}>
       <Icon name={icons.x}/>
     </button>

@@ -1,11 +1,15 @@
 // The tree that's on show, and what the visitor is doing with it.
+import locale
+import messages { DateStyle }
 import ./almanac
 import ./chain
 import ./keepsake
+import ./look
 import ./outlook { Outlook }
 import ./practice
 import ./spelling { Spelling }
 import ./tree { Kite, Tree }
+import ./wording
 
 pub table Mode | label: Str {
   own          | "My tree"
@@ -16,7 +20,7 @@ pub var mode = Mode.own
 pub live tree = if @mode == :own { keepsake.current } else { practice.current }
 pub live is_out_of_date = @mode == :own and keepsake.is_out_of_date
 pub live rack = almanac.rack_on(@tree.today)
-pub live can_fly = @tree.todays_kite() is none and not @is_out_of_date
+pub live can_fly = @tree.todays_kite() is none and not @is_out_of_date and not look.is_on
 
 pub var draft = Spelling()
 pub live word = @draft.word()
@@ -29,7 +33,7 @@ pub live week = Outlook(@tree, if @refusal is none { @word } else { "" })
 pub var night_shown: Size = 0
 
 pub var chosen_kite: Size? = none
-pub live chosen_chain = @chosen_kite.map(kite => chain.links_from(@tree.knots, kite)) else []
+pub live chosen_chain = @chosen_kite.map(kite => chain.links_from(look.tree.knots, kite)) else []
 
 // The day may also move on, or its kite be flown, in another tab.
 task start_afresh {
@@ -37,7 +41,14 @@ task start_afresh {
 
   @draft = Spelling()
   @night_shown = 0
-  @chosen_kite = none
+  if not look.is_on { @chosen_kite = none }
+}
+
+pub fn day_name(day: Int, style: DateStyle) -> Text {
+  match @mode {
+    :own => locale.date(wording.date_of(day), style)
+    :practice => "day {@tree.blown.count(night => night < day) + 1}"
+  }
 }
 
 pub fn choose(kite: Size?) { @chosen_kite = kite }
@@ -84,6 +95,7 @@ pub fn restore(brought: Tree, agreed: [Kite]) {
 
 pub fn switch_to(chosen: Mode) {
   if chosen == :practice { practice.plant_if_new() }
+  if chosen != @mode { look.end() }
   @mode = chosen
   show_gust.stop()
 }
@@ -93,7 +105,7 @@ pub fn pass_practice_night() {
   show_gust()
 }
 
-pub live is_gusting = show_gust.running
+pub live is_gusting = show_gust.running and not look.is_on
 
 action show_gust() {
   restart if running

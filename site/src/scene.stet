@@ -6,9 +6,10 @@ import ./chain
 import ./dictionary
 import ./geometry { Point, slack_path }
 import ./gust { Gust }
-import ./kite_art { KiteArt, Ribbon, dye_on }
+import ./kite_art { Glow, KiteArt, Ribbon, dye_on }
 import ./knots { Branch, Knot }
 import ./layout
+import ./look
 import ./outlook { Night, Outlook }
 import ./picture { HungKite, Picture, Thread }
 import ./play
@@ -17,12 +18,14 @@ import ./wording
 
 // While its picture is taken, the tree is drawn as if there were no draft.
 live is_posing = save_picture.running
-live drawn = Picture(play.tree, if @is_posing { none } else { some(play.word) })
+live drawn = Picture(look.tree, if @is_posing { none } else { some(play.word) })
 live week = if @is_posing { Outlook(play.tree) } else { play.week }
-live is_dusk = play.tree.todays_kite() is not none
+
+// Dusk would hide a past day's season.
+live is_dusk = play.tree.todays_kite() is not none and not look.is_on
 
 // What will have gone by the end of the night that's chosen in the forecast.
-live nights_shown: List<Night> = @week.nights[..=play.night_shown]
+live nights_shown: List<Night> = if look.is_on { [] } else { @week.nights[..=play.night_shown] }
 live winds_shown = @nights_shown.filter_map(night => night.wind)
 live doomed = @nights_shown.flat_map(night => night.kites_lost)
 
@@ -38,7 +41,7 @@ action save_picture() {
 
   await next_draw()
   scene = document.get_element_by_id("scene") else return
-  Files.download(File([scene.outer_html], "kites-{wording.date_of(play.tree.today)}.svg"))
+  Files.download(File([scene.outer_html], "kites-{wording.date_of(look.tree.today)}.svg"))
 }
 
 pub view PictureButton() {
@@ -53,7 +56,10 @@ pub view Scene() {
     role="group"
     aria-label="The tree"
   >
-    <Scenery day={play.tree.today} is_dusk={@is_dusk} wind={@week.nights[0].wind}/>
+    <Scenery day={look.tree.today} is_dusk={@is_dusk} wind={@nights_shown.first()?.wind}/>
+    for hung in @drawn.kites if hung.number == look.day {
+      <Glow word={hung.kite.word} perch={hung.perch}/>
+    }
     <g fill="none" stroke-linecap="round">
       for thread in @drawn.threads { <ThreadLine thread={thread}/> }
     </g>

@@ -40,3 +40,15 @@ pub fn fly(tab: BrowserTab, word: Str) {
 pub fn text_of(tab: BrowserTab, selector: Str) -> Text { tab.texts(css(selector)).join("") }
 
 pub fn kites_drawn(tab: BrowserTab) -> List<Text> { tab.texts(css("#scene .kite text")) }
+
+pub fn title_and_tally(tab: BrowserTab) -> Text { "{text_of(tab, "#day")}: {text_of(tab, "#tally")}" }
+
+pub fn look_back(tab: BrowserTab) {
+  for button in ["Album", "Look back"] { tab.click(button) }
+}
+
+// Opens a kite's day from its row in the album.
+pub fn open_day(tab: BrowserTab, word: Str) {
+  tab.click("Album")
+  tab.click(css(".row-link", text: word))
+}

@@ -6,6 +6,7 @@ import ./backup { Counts }
 import ./dictionary
 import ./knots { Hold, Knot }
 import ./outlook { Outlook }
+import ./replay { Wind }
 import ./tree { Refusal, Tree }
 
 const most_names = 4
@@ -34,12 +35,34 @@ pub fn explain(refusal: Refusal, rack: [u8]) -> Text {
   }
 }
 
-pub fn catches(grown: Tree, caught: [Knot]) -> Text {
+fn pairs_by_hold(caught: [Knot]) -> Map<Hold, List<Text>> {
   var pairs = Map<Hold, List<Text>>()
   for knot in caught { pairs.get_or_insert(knot.hold, []).push(knot.pair.text()) }
+  pairs
+}
 
-  holds = pairs.map((hold, shared) => "{grown.word_on(hold)} ({shared.join(", ")})")
+pub fn catches(grown: Tree, caught: [Knot]) -> Text {
+  holds = pairs_by_hold(caught).map((hold, shared) => "{grown.word_on(hold)} ({shared.join(", ")})")
   "Ties {caught.size.with_noun("knot", "knots")}, on {few(holds)}."
+}
+
+// What a kite caught on, where `then` is the tree on its day.
+pub fn caught_on(then: Tree, kite: Size) -> Text {
+  holds = pairs_by_hold(then.knots.filter(knot => knot.kite == kite))
+    .map((hold, shared) => "on {then.word_on(hold)} by {locale.list(shared)}")
+  "{then.kites[kite].word} caught {locale.list(holds)}."
+}
+
+pub fn wind_that_blew(grown: Tree, wind: Wind) -> Text {
+  frayed: Text = if wind.knots_frayed == 0 {
+    "no knot"
+  } else {
+    wind.knots_frayed.with_noun("knot", "knots")
+  }
+
+  lost = wind.kites_lost.map(kite => grown.kites[kite].word)
+  toll: Text = if lost.is_empty() { "no kite" } else { locale.list(lost) }
+  "The {Char(almanac.wind_on(wind.night))} wind frayed {frayed}, and took {toll}."
 }
 
 pub fn when(today: Int, ahead: Size) -> Text {

@@ -1,0 +1,91 @@
+// The column beside the picture, while that shows a past day.
+import icons { Icon }
+import ./desk { Heading }
+import ./kite_art { KiteIcon }
+import ./look
+import ./past { Day }
+import ./play
+import ./replay { Wind }
+import ./scene { PictureButton }
+import ./wording
+
+pub view PastDesk() {
+  past = look.past else return
+  number = look.day else return
+  kite = look.tree.kites[number]
+
+  <section class="past-desk" aria-labelledby="day">
+    <Controls number={number} last={past.days.size - 1}/>
+    <Heading/>
+    <div class="caught">
+      <KiteIcon word={kite.word} day={kite.flown_on} size={48}/>
+      <p id="caught">{wording.caught_on(look.tree, number)}</p>
+    </div>
+    <PictureButton/>
+    <Winds day={past.days[number]}/>
+  </section>
+}
+
+view Controls(number: Size, last: Size) {
+  // A button that can no longer be pressed can't keep the focus.
+  fn step_to(next: Size) {
+    look.open(next)
+    if next == 0 or next == last { Window.focus("days") }
+  }
+
+  <div class="controls" role="group" aria-labelledby="looking">
+    <header>
+      <b id="looking"><Icon name={icons.history}/>"Looking back"</b>
+      <button
+        class="primary"
+        on.click={
+          look.end()
+          Window.focus("desk")
+        }
+      >
+        "Back to today"
+      </button>
+    </header>
+    <input
+      id="days"
+      type="range"
+      aria-label="Day"
+      aria-valuetext="{play.day_name(look.tree.today, :long)}, {look.tree.kites[number].word}"
+      min="0"
+      max={last}
+      value={number}
+      on.input={look.open(value)}
+    />
+    <div class="steps">
+      <button disabled={number == 0} on.click={step_to(number - 1)}>
+        <Icon name={icons.chevron_left}/>"Earlier"
+      </button>
+      <button disabled={number == last} on.click={step_to(number + 1)}>
+        "Later"<Icon name={icons.chevron_right}/>
+      </button>
+    </div>
+  </div>
+}
+
+view Winds(day: Day) {
+  <section aria-labelledby="blew">
+    <h3 id="blew">"The winds that followed"</h3>
+    if day.winds.is_empty() {
+      is_last = look.tree.kites.size == play.tree.kites.size
+      <p class="calm">
+        if is_last { "None has blown since." } else { "None blew before the next kite." }
+      </p>
+    } else {
+      <ul class="winds">
+        for wind in day.winds { <WindRow wind={wind}/> }
+      </ul>
+    }
+  </section>
+}
+
+view WindRow(wind: Wind) {
+  <li>
+    <small>{play.day_name(wind.night, :long)}</small>
+    <p>{wording.wind_that_blew(look.tree, wind)}</p>
+  </li>
+}
