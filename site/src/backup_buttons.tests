@@ -5,7 +5,7 @@ import ./samples {
   self_just_flown,
 }
 import ./tree { Tree, visited }
-import ./visits { come_back, fly, kites_drawn, open_on, open_with, text_of }
+import ./visits { choose_file, come_back, fly, kites_drawn, open_on, open_with, text_of }
 
 with test_tabs
 
@@ -14,12 +14,6 @@ fn back_up(tab: BrowserTab) -> Text {
   for button in ["Album", "Save a backup", "Close the album"] { tab.click(button) }
   file = tab.downloads().last() else panic("nothing was downloaded")
   file.text()
-}
-
-fn choose_file(tab: BrowserTab, contents: [u8]) {
-  tab.add_file("chosen.json", "application/json", contents)
-  place = if tab.is_visible("Close the album") { ".album" } else { ".desk" }
-  tab.type(css("{place} input[type=file]"), "chosen.json")
 }
 
 // Restores from the album, and leaves that open.

@@ -37,6 +37,8 @@ pub var recovery: Recovery? = none
 live restored_at =
   storage.slot("restored_at", 0, shows_notice: false, on.outside_change: @recovery = none)
 
+pub live latest_restore = @restored_at.value
+
 fn read_calendar() -> DayNumber {
   date = locale.local_date(Clock.now()) else panic("the device's clock has no date")
   date.day_number()
@@ -86,7 +88,10 @@ pub fn restore(brought: Tree, agreed: [Kite]) fails Obstacle {
   if @store.has_failed { @store.set(restored) } else { @store.read_again() }
   @calendar_day = today
   @recovery = none
-  @restored_at.set(Clock.now().ms())
+
+  // A restore is only noticed if this changes, whatever the clock says.
+  now = Clock.now().ms()
+  @restored_at.set(if now == @latest_restore { now + 1 } else { now })
 }
 
 // This goes around the slot, which would keep a tree that it couldn't save, and save it later.

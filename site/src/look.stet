@@ -1,5 +1,6 @@
 // Looking back at a past day of the tree that's on show.
 import time { DayNumber }
+import ./keepsake
 import ./order
 import ./past { Past }
 import ./play
@@ -25,12 +26,52 @@ pub live tree = if @day is some(day) and @past is some(past) {
   play.tree
 }
 
+pub live is_at_last = @day == play.tree.kites.size - 1
+
+pub var is_playing = false
+
 pub fn open(number: Size) {
-  @date = play.tree.kites[number].flown_on
-  play.choose(none)
+  claim never uses Storage.set
+
+  @is_playing = false
+  show(play.tree.kites[number].flown_on)
 }
 
 pub fn end() {
-  @date = none
+  claim never uses Storage.set
+
+  @is_playing = false
+  show(none)
+}
+
+pub fn play_or_pause() { @is_playing = not @is_playing }
+
+fn show(wanted: DayNumber?) {
+  @date = wanted
   play.choose(none)
+}
+
+task step_on {
+  run while @is_playing
+
+  loop {
+    await sleep(500ms)
+    if @day is some(day) and not @is_at_last { show(play.tree.kites[day + 1].flown_on) }
+    if @is_at_last { break }
+  }
+
+  @is_playing = false
+}
+
+task end_at_restore {
+  restart on keepsake.latest_restore
+
+  if @is_on { end() }
+}
+
+// That's how practice is seen to have been started over, in whichever tab.
+task end_if_day_has_gone {
+  run while @date is not none and not @is_on
+
+  end()
 }

@@ -28,9 +28,11 @@ pub view PastDesk() {
 
 view Controls(number: Size, last: Size) {
   // A button that can no longer be pressed can't keep the focus.
-  fn step_to(next: Size) {
-    look.open(next)
-    if next == 0 or next == last { Window.focus("days") }
+  task pass_focus_on {
+    restart on number
+
+    await next_draw()
+    if Window.find(".steps :disabled", "").any(((_, has_focus)) => has_focus) { Window.focus("days") }
   }
 
   <div class="controls" role="group" aria-labelledby="looking">
@@ -57,10 +59,17 @@ view Controls(number: Size, last: Size) {
       on.input={look.open(value)}
     />
     <div class="steps">
-      <button disabled={number == 0} on.click={step_to(number - 1)}>
+      <button disabled={number == 0} on.click={look.open(number - 1)}>
         <Icon name={icons.chevron_left}/>"Earlier"
       </button>
-      <button disabled={number == last} on.click={step_to(number + 1)}>
+      <button disabled={look.is_at_last} on.click={look.play_or_pause()}>
+        if look.is_playing {
+          <Icon name={icons.pause}/>"Pause"
+        } else {
+          <Icon name={icons.play}/>"Play"
+        }
+      </button>
+      <button disabled={look.is_at_last} on.click={look.open(number + 1)}>
         "Later"<Icon name={icons.chevron_right}/>
       </button>
     </div>
@@ -71,9 +80,8 @@ view Winds(day: Day) {
   <section aria-labelledby="blew">
     <h3 id="blew">"The winds that followed"</h3>
     if day.winds.is_empty() {
-      is_last = look.tree.kites.size == play.tree.kites.size
       <p class="calm">
-        if is_last { "None has blown since." } else { "None blew before the next kite." }
+        if look.is_at_last { "None has blown since." } else { "None blew before the next kite." }
       </p>
     } else {
       <ul class="winds">

@@ -52,3 +52,9 @@ pub fn open_day(tab: BrowserTab, word: Str) {
   tab.click("Album")
   tab.click(css(".row-link", text: word))
 }
+
+pub fn choose_file(tab: BrowserTab, contents: [u8]) {
+  tab.add_file("chosen.json", "application/json", contents)
+  place = if tab.is_visible("Close the album") { ".album" } else { ".desk" }
+  tab.type(css("{place} input[type=file]"), "chosen.json")
+}
