@@ -4,10 +4,13 @@ import icons { Icon }
 import time { Date }
 import extra/data_table
 import widgets/dialog
+import ./almanac
 import ./backup_buttons { RestoreButton, SaveButton }
 import ./kite_art { KiteIcon }
 import ./look
+import ./past { Past }
 import ./play
+import ./records
 import ./scene { PictureButton }
 import ./tree { Kite, Tree }
 import ./wording
@@ -61,12 +64,9 @@ pub view Album(on.close) {
         <Icon name={icons.x}/>
       </button>
     </header>
-    if look.past is none {
-      <p class="no-past">"This tree's past can't be shown."</p>
-    } else if not @entries.is_empty() {
-      <button class="primary look-back" on.click={open_day(0)}>
-        <Icon name={icons.history}/>"Look back"
-      </button>
+    match look.past {
+      some(past) => if not past.days.is_empty() { <Records past={past} on.open={open_day(value)}/> }
+      none => <p class="no-past">"This tree's past can't be shown."</p>
     }
     if play.mode == :own {
       <div class="backups">
@@ -104,4 +104,43 @@ pub view Album(on.close) {
     </data_table.Table>
     if @table.page_count > 1 { <data_table.Footer table={@table}/> }
   </dialog.Dialog>
+}
+
+view Records(past: Past, on.open: Size) {
+  <div class="records" role="group" aria-label="Records">
+    if records.fullest_tree(past) is some(day) {
+      <Record
+        title="Fullest tree"
+        figure={wording.kites(past.days[day].up.size)}
+        holder={play.day_name(past.present.kites[day].flown_on, :medium)}
+        on.open={on.open(day)}
+      />
+    }
+    if records.longest_flight(past) is some(day) {
+      kite = past.present.kites[day]
+      <Record
+        title="Longest flight"
+        figure={past.present.winds_weathered(kite).with_noun("wind", "winds")}
+        holder={kite.word}
+        on.open={on.open(day)}
+      />
+    }
+    if records.worst_wind(past) is some((day, wind)) {
+      <Record
+        title="Worst wind"
+        figure="Took {wording.kites(wind.kites_lost.size)}"
+        holder="{Char(almanac.wind_on(wind.night))}, on {play.day_name(wind.night, :medium)}"
+        on.open={on.open(day)}
+      />
+    }
+  </div>
+  <button class="primary look-back" on.click={on.open(0)}>
+    <Icon name={icons.history}/>"Look back"
+  </button>
+}
+
+view Record(title: Str, figure: Str, holder: Str, on.open) {
+  <button class="plain record" on.click={on.open()}>
+    <small>{title}</small>" "<b>{figure}</b>" "<span>{holder}</span>
+  </button>
 }

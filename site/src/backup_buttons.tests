@@ -231,7 +231,7 @@ test "a restore can be asked for, agreed to and acknowledged by keyboard, on a s
   expect not tab.overflows_horizontally(css("html"))
   fly(tab, "host")
   tab.press_in("Album", "enter")
-  for _ in 0..2 { tab.press("tab") }
+  for _ in 0..3 { tab.press("tab") }
   tab.press("enter")
   expect tab.downloads().map(file => file.name) == ["kite-a-day-2027-03-20.json"]
   tab.press("tab")

@@ -8,6 +8,7 @@ import ./kite_art { KiteIcon }
 import ./look
 import ./play
 import ./practice
+import ./records
 import ./wording
 
 live date = wording.date_of(look.tree.today)
@@ -34,6 +35,9 @@ pub view Desk() {
         <KiteIcon word={kite.word} day={kite.flown_on} size={64}/>
         <p>
           <strong>"{kite.word} {fate}."</strong>
+          if look.past is some(past) and records.is_fullest_yet(past, number) {
+            " Your fullest tree yet."
+          }
           match play.mode {
             :own => " Come back tomorrow for a new rack."
             :practice => " Go on to the next day when you like."

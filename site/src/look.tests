@@ -57,6 +57,7 @@ test "no key spells or flies a word, nothing is saved, and the draft is there af
   expect picture.contains(">HOST<") and not picture.contains(">WIN<")
   tab.click("Fly this kite")
   expect text_of(tab, "#tally") == "4 kites, held by 5 knots"
+  expect tab.has_text(css(".note"), "Your fullest tree yet.")
 }
 
 test "a look outlasts midnight, and today then waits to be begun" {

@@ -106,7 +106,7 @@ test "practice's past has its day numbers" {
 test "an empty album offers no days" {
   tab = open_tab("/")
   tab.click("Album")
-  expect not tab.is_visible("Look back") and tab.count(css(".row-link, .no-past")) == 0
+  expect not tab.is_visible("Look back") and tab.count(css(".row-link, .record, .no-past")) == 0
 }
 
 test "a tree whose past can't be shown says so, and still plays" {
@@ -117,7 +117,7 @@ test "a tree whose past can't be shown says so, and still plays" {
   tab.click("Album")
   expect tab.texts(css("tbody .name")) == ["HOST", "MILES", "FAIL", "SELF", "MOUSE"]
   expect tab.is_visible("This tree's past can't be shown.")
-  expect not tab.is_visible("Look back") and tab.count(css(".row-link")) == 0
+  expect not tab.is_visible("Look back") and tab.count(css(".row-link, .record")) == 0
 
   tab.click("Close the album")
   fly(tab, "win")
