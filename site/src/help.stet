@@ -31,6 +31,11 @@ pub view Help(on.close) {
         <b>"Days away do no harm."</b>
         " The wind blows only on the night after a day when you’ve opened the page."
       </li>
+      <li>
+        <b>"Look back at the tree as it was."</b>
+        " In the album, each kite opens the day when it was flown, and so does each record. Step"
+        " through the days, or play them. Looking changes nothing."
+      </li>
     </ol>
     <footer><button class="primary" on.click={on.close()}>"Got it"</button></footer>
   </dialog.Dialog>
