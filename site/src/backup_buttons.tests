@@ -392,6 +392,11 @@ test "a tree of five years comes back in another browser just as it was" {
   expect kites_drawn(phone) == grown.kites.filter(kite => kite.is_up()).map(kite => kite.word)
   for tab in [home, phone] { tab.click("Album") }
   expect phone.screen() == home.screen()
+
+  phone.click("Look back")
+  phone.type("Day", "1825")
+  expect text_of(phone, "#tally") == text_of(home, "#tally")
+  expect kites_drawn(phone) == kites_drawn(home) and phone.is_disabled("Later")
 }
 
 test "a backup whose dates are at either end of the calendar is restored and shown" {

@@ -58,6 +58,14 @@ pub fn knots_between(kite: Size, word: Str, hold: Hold, older: Str) -> List<Knot
 
   claim result.all_distinct(knot => knot)
 
+  // Most words share no pair, and looking back tries a great many.
+  is_any_shared = any at in 1..word.size {
+    any other in 1..older.size {
+      word[at - 1] == older[other - 1] and word[at] == older[other]
+    }
+  }
+
+  if not is_any_shared { return [] }
   older_pairs = pairs_of(older)
   pairs_of(word).filter(pair => older_pairs.has(pair)).map(pair => Knot { kite, hold, pair })
 }

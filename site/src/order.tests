@@ -1,8 +1,8 @@
 import json
 import ./past { Past }
 import ./samples {
-  Visits, as_first_released, clock_put_back, done_after_its_wind, five_kites, five_kites_edited,
-  make_visit, march, visited_on,
+  Gap, Visit, Visits, as_first_released, clock_put_back, done_after_its_wind, five_kites,
+  five_kites_edited, make_visit, march, visited_on,
 }
 
 const first_release: Str = embed "saves/first_release.json"
@@ -27,6 +27,22 @@ test "whatever the clock did, and whichever release flew each kite, there's a pa
 
   for visit in later_visits { make_visit(edit grown, visit) }
   expect Past.of(filled_in(grown)) is not none
+}
+
+// Without its short cuts, the search ran out of tries on trees like these.
+test "there's a past though the clock went back again and again" {
+  gaps: List<Gap> = each(
+    [:a_day_back, :five_back, :five_back, :five_back, :a_day_missed, :five_back, :five_back]
+      + List.filled(7, Gap.next_day),
+    List.filled_by(600, visit => if visit % 10 == 9 { Gap.five_back } else { :next_day }),
+  )
+  var grown = Tree(march(8))
+  for number, gap in gaps {
+    choice: u8? = if number == 4 or 7 <= number < 14 { none } else { u8.wrap(number / 6) }
+    make_visit(edit grown, Visit { choice, gap })
+  }
+
+  expect Past.of(filled_in(as_first_released(grown))) is not none
 }
 
 test "the order is found from the dates, or else from the knots" {

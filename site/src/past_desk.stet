@@ -32,7 +32,9 @@ view Controls(number: Size, last: Size) {
     restart on number
 
     await next_draw()
-    if Window.find(".steps :disabled", "").any(((_, has_focus)) => has_focus) { Window.focus("days") }
+    if Window.find(".steps :disabled", "").any(((_, has_focus)) => has_focus) {
+      Window.focus("days")
+    }
   }
 
   <div class="controls" role="group" aria-labelledby="looking">

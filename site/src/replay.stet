@@ -44,7 +44,7 @@ pub fn Replay.fly(edit self, tree: Tree) -> Bool {
 pub fn Replay.blow(edit self, tree: Tree) -> Wind? {
   night = try tree.blown.get(@blown)
   whole = unfrayed(@knots, almanac.wind_on(night))
-  held = support.chains(whole)
+  held = support.supported(whole)
   if @up.any(kite => held.has(kite) == (tree.kites[kite].lost_on == night)) { return none }
 
   wind = Wind {

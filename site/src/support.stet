@@ -52,6 +52,30 @@ pub fn chains(knots: [Knot]) -> Map<Size, List<Size>> {
   found
 }
 
+// The kites that have a chain. This is quicker than finding their chains.
+pub fn supported(knots: [Knot]) -> Set<Size> {
+  var found = Set<Size>()
+  loop {
+    var is_complete = true
+    for knot in knots {
+      if joins_more(found, knot) {
+        _ = found.add(knot.kite)
+        if knot.hold is :kite(older) { _ = found.add(older) }
+        is_complete = false
+      }
+    }
+
+    if is_complete { return found }
+  }
+}
+
+fn joins_more(found: Set<Size>, knot: Knot) -> Bool {
+  match knot.hold {
+    :branch(_) => not found.has(knot.kite)
+    :kite(older) => found.has(older) != found.has(knot.kite)
+  }
+}
+
 // The kite that `knot` adds to those that have been found, if any, and its chain.
 fn reach(found: Map<Size, List<Size>>, knot: Knot) -> (Size, List<Size>)? {
   match knot.hold {

@@ -41,7 +41,9 @@ pub fn text_of(tab: BrowserTab, selector: Str) -> Text { tab.texts(css(selector)
 
 pub fn kites_drawn(tab: BrowserTab) -> List<Text> { tab.texts(css("#scene .kite text")) }
 
-pub fn title_and_tally(tab: BrowserTab) -> Text { "{text_of(tab, "#day")}: {text_of(tab, "#tally")}" }
+pub fn title_and_tally(tab: BrowserTab) -> Text {
+  "{text_of(tab, "#day")}: {text_of(tab, "#tally")}"
+}
 
 pub fn look_back(tab: BrowserTab) {
   for button in ["Album", "Look back"] { tab.click(button) }
