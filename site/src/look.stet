@@ -54,6 +54,8 @@ fn show(wanted: DayNumber?) {
 task step_on {
   run while @is_playing
 
+  claim never uses Storage.set
+
   loop {
     await sleep(500ms)
     if @day is some(day) and not @is_at_last { show(play.tree.kites[day + 1].flown_on) }

@@ -34,6 +34,8 @@ data Guess { start: Frozen<Start>, step: Step, dates: Dates }
 
 // The tree with each kite's `winds_before` filled in, or as it was if no order is found.
 pub fn filled_in(tree: Tree) -> Tree {
+  claim result.fills_in(tree)
+
   if tree.kites.all(kite => kite.winds_before is not none) { return tree }
   tree.with_winds_before(search(tree) else return tree)
 }

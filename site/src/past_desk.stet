@@ -27,6 +27,9 @@ pub view PastDesk() {
 }
 
 view Controls(number: Size, last: Size) {
+  // It's only looking.
+  claim never uses Storage.set
+
   // A button that can no longer be pressed can't keep the focus.
   task pass_focus_on {
     restart on number

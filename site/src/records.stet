@@ -4,8 +4,24 @@ import ./replay { Wind }
 
 // Where the first of the largest counts is, unless none is above zero.
 fn first_largest(counts: [Int]) -> Size? {
+  claim (result is none) == every count in counts { count <= 0 }
+  claim if result is some(first) {
+    first < counts.size and every at, count in counts {
+      if at < first { count < counts[first] } else { count <= counts[first] }
+    }
+  }
+
   var best: Size? = none, largest = 0
   for at, count in counts {
+    invariant every earlier in 0..at { counts[earlier] <= largest }
+    invariant match best {
+      some(first) => first < at
+        and counts[first] == largest
+        and largest > 0
+        and every earlier in 0..first { counts[earlier] < largest }
+      none => largest == 0
+    }
+
     if count > largest { (best, largest) = (at, count) }
   }
 

@@ -39,6 +39,8 @@ fn is_holding(knot: Knot) -> Bool { play.chosen_chain.any(link => link.knot == k
 action save_picture() {
   skip if running
 
+  claim never uses Storage.set
+
   await next_draw()
   scene = document.get_element_by_id("scene") else return
   Files.download(File([scene.outer_html], "kites-{wording.date_of(look.tree.today)}.svg"))

@@ -54,10 +54,20 @@ pub fn chains(knots: [Knot]) -> Map<Size, List<Size>> {
 
 // The kites that have a chain. This is quicker than finding their chains.
 pub fn supported(knots: [Knot]) -> Set<Size> {
+  claim every kite: Size { result.has(kite) == is_supported(knots, kite) }
+
   var found = Set<Size>()
   loop {
+    invariant every kite in found { is_supported(knots, kite) }
+
     var is_complete = true
-    for knot in knots {
+    for at, knot in knots {
+      invariant every kite in found { is_supported(knots, kite) }
+      invariant if is_complete {
+        every done in knots[..at] { not joins_more(found, done) }
+      }
+
+      proof every_knot_passes_support(knots, knot)
       if joins_more(found, knot) {
         _ = found.add(knot.kite)
         if knot.hold is :kite(older) { _ = found.add(older) }

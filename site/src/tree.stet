@@ -59,6 +59,7 @@ pub type Tree {
 
   // Nothing that happens to a tree undoes its past.
   claim every method { @has_grown_from(old self) }
+  claim every method { @comes_after(old self) }
 
 // Every earlier kite keeps its word and its date, one that was lost stays lost, and no wind is
 // forgotten. Kites and knots only go when a wind blows.
@@ -70,6 +71,38 @@ pub spec fn Tree.has_grown_from(self, earlier: Tree) -> Bool {
 
   is_undamaged = earlier.kites.is_prefix_of(@kites) and earlier.knots.is_prefix_of(@knots)
   keeps_album and earlier.blown.is_prefix_of(@blown) and (is_undamaged or @blown != earlier.blown)
+}
+
+// All that a past day is worked out from is as it was: the earlier winds, and each earlier kite's
+// word, its place among those winds, and whether one of them took it.
+pub spec fn Tree.comes_after(self, earlier: Tree) -> Bool {
+  earlier.blown.is_prefix_of(@blown)
+    and earlier.kites.size <= @kites.size
+    and every number, was in earlier.kites {
+      now = @kites[number]
+      is_lost_since = was.is_up() and now.lost_on is some(night) and not earlier.blown.has(night)
+      now.word == was.word
+        and now.winds_before == was.winds_before
+        and (now.lost_on == was.lost_on or is_lost_since)
+    }
+}
+
+// So that holds across any number of kites and winds.
+pub proof fn coming_after_carries_on(first: Tree, second: Tree, third: Tree) {
+  require second.comes_after(first) and third.comes_after(second)
+  claim third.comes_after(first)
+}
+
+// Whether the two differ only where the `other` doesn't know how many winds came before a kite.
+pub spec fn Tree.fills_in(self, other: Tree) -> Bool {
+  @today == other.today
+    and @knots == other.knots
+    and @blown == other.blown
+    and @kites.size == other.kites.size
+    and every number, was in other.kites {
+      now = @kites[number]
+      now == was or (was.winds_before is none and was == Kite { ..now, winds_before: none })
+    }
 }
 
 fn is_up(kites: [Kite], number: Size) -> Bool { number < kites.size and kites[number].is_up() }
@@ -119,6 +152,8 @@ pub fn Tree.winds_weathered(self, kite: Kite) -> Int {
 
 // The same tree, in which each kite that didn't know how many winds came before it has been told.
 pub fn Tree.with_winds_before(self, counts: [Size]) -> Tree {
+  claim result.fills_in(self)
+
   var kites = copy @kites
   for number in 0..kites.size {
     if kites[number].winds_before is none { kites[number].winds_before = counts[number] }
