@@ -55,11 +55,7 @@ fn blow_until_next_kite(edit replayed: Replay, present: Tree) -> List<Wind>? {
   }
 
   var winds = List<Wind>()
-  while replayed.blown < end {
-    invariant replayed.flown == old replayed.flown and replayed.is_true_to(present)
-
-    winds.push(try replayed.blow(present))
-  }
+  while replayed.blown < end { winds.push(try replayed.blow(present)) }
 
   winds
 }

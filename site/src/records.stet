@@ -13,7 +13,6 @@ fn first_largest(counts: [Int]) -> Size? {
 
   var best: Size? = none, largest = 0
   for at, count in counts {
-    invariant every earlier in 0..at { counts[earlier] <= largest }
     invariant match best {
       some(first) => first < at
         and counts[first] == largest

@@ -70,7 +70,6 @@ pub fn Replay.fly(edit self, tree: Tree) -> Bool {
 
   caught = knots_for(tree, @flown, @up)
   if caught.is_empty() { return false }
-  proof if kite.winds_before is not none and @is_true_to(tree) { after_kite(tree, @flown, @blown) }
   @knots.append(caught)
   @up.push(@flown)
   @flown += 1

@@ -1,26 +1,5 @@
-// What one more kite, or one more wind, changes about what was there.
+// What one more wind changes about what was there.
 part of replay
-
-proof fn after_kite(tree: Tree, flown: Size, blown: Size) {
-  require flown < tree.kites.size and blown <= tree.blown.size
-  require tree.kites[flown].winds_before == blown
-  require if tree.kites[flown].lost_on is some(night) { not tree.blown[..blown].has(night) }
-  claim every kite: Size {
-    was_up(tree, flown + 1, blown, kite) == (was_up(tree, flown, blown, kite) or kite == flown)
-  }
-
-  claim every knot: Knot {
-    is_new = knot.kite == flown
-      and has_pair(tree.kites[flown].word, knot.pair)
-      and match knot.hold {
-        :branch(branch) => has_pair(branch.word, knot.pair)
-        :kite(older) =>
-          was_up(tree, flown, blown, older) and has_pair(tree.kites[older].word, knot.pair)
-      }
-
-    was_whole(tree, flown + 1, blown, knot) == (was_whole(tree, flown, blown, knot) or is_new)
-  }
-}
 
 proof fn after_wind(tree: Tree, flown: Size, blown: Size) {
   require flown <= tree.kites.size and blown < tree.blown.size
