@@ -16,7 +16,9 @@ pub view PastDesk() {
 
   <section class="past-desk" aria-labelledby="day">
     <Controls number={number} last={past.days.size - 1}/>
-    <Heading/>
+    <div aria-live={if look.is_playing { "off" } else { "polite" }}>
+      <Heading/>
+    </div>
     <div class="caught">
       <KiteIcon word={kite.word} day={kite.flown_on} size={48}/>
       <p id="caught">{wording.caught_on(look.tree, number)}</p>

@@ -123,3 +123,21 @@ test "a tree whose past can't be shown says so, and still plays" {
   fly(tab, "win")
   expect text_of(tab, ".note p") == "WIN is in the tree. Come back tomorrow for a new rack."
 }
+
+test "the whole of a row opens its day, on a phone too" {
+  tab = open_with(five_kites())
+  tab.resize(each(390, 1280), 900)
+  tab.click("Album")
+  row = tab.bounding_box(css("tbody tr:nth-child(2)"))
+  tab.point_at(css("tbody tr:nth-child(2)"), row.width - 20.0, row.height - 10.0)
+  tab.pointer_down()
+  tab.pointer_up()
+  expect text_of(tab, "#day") == "Sunday, March 7, 2027"
+}
+
+test "nothing that's pressed at random in the past breaks the page" {
+  set_time_limit(120s)
+  tab = open_with(five_kites())
+  open_day(tab, "FAIL")
+  tab.run_random_steps(60)
+}
