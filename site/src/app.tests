@@ -259,6 +259,8 @@ test "the page fits a small phone" {
   tab.resize(340, 700)
   tab.click("Practice")
   expect not tab.overflows_horizontally(css("html"))
+  tab.click("How it works")
+  expect tab.bounding_box(css("#help")).y > 0.0
 }
 
 test "nothing that's pressed at random breaks the page" {

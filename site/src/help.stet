@@ -6,7 +6,8 @@ import ./layout { Perch }
 
 pub view Help(on.close) {
   <dialog.Dialog class="help" aria-labelledby="help" on.close={on.close()}>
-    <h2 id="help">"How it works"</h2>
+    // The focus would otherwise start at the button, and scroll a phone past the rules.
+    <h2 id="help" tabindex="-1" autofocus>"How it works"</h2>
     <Example/>
     <ol>
       <li>
@@ -33,8 +34,8 @@ pub view Help(on.close) {
       </li>
       <li>
         <b>"Look back at the tree as it was."</b>
-        " In the album, each kite opens the day when it was flown, and so does each record. Step"
-        " through the days, or play them. Looking changes nothing."
+        " In the album, each kite opens the day when it was flown, and each record opens its own."
+        " Step through the days, or play them. Looking changes nothing."
       </li>
     </ol>
     <footer><button class="primary" on.click={on.close()}>"Got it"</button></footer>
