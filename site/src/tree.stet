@@ -245,6 +245,20 @@ pub fn Tree.fly(edit self, word: Str) fails Refusal {
   @kites.push(Kite { word, flown_on: @today, winds_before: @blown.size })
 }
 
+// Visits `day` and flies its kite, whichever day another tab has left the tree on.
+pub fn Tree.fly_on(edit self, day: DayNumber, word: Str) fails Refusal {
+  claim succeeds == (visited(old self, day).refusal(word) is none)
+  claim if succeeds {
+    @kites.last() is some(kite)
+      and kite.word == word
+      and kite.flown_on == day
+      and almanac.missing_letter(almanac.rack_on(day), word) is none
+  }
+
+  @visit(day)
+  @fly(word)
+}
+
 // Moves on to `day`. The only wind that blows is that of the last day that was visited, however
 // long ago that was. A clock that's put back brings no wind.
 pub fn Tree.visit(edit self, day: DayNumber) {
@@ -285,6 +299,27 @@ pub fn Tree.visit(edit self, day: DayNumber) {
 
   @today = day
 }
+
+// Lets the last visit's wind blow if `day` is later, but doesn't visit `day`, so its wind isn't
+// due.
+pub fn Tree.blow_if_due(edit self, day: DayNumber) {
+  claim @today == old @today
+  claim if not (old self).is_wind_due(day) { self == old self }
+  claim not @is_wind_due(day)
+
+  // Whenever the visitor comes back, the tree is just what it would have been without this.
+  claim every later: DayNumber {
+    if later > old @today { visited(self, later) == visited(old self, later) }
+  }
+
+  if not @is_wind_due(day) { return }
+  last_visit = @today
+  @visit(day)
+  @today = last_visit
+}
+
+// Whether a visit on `day` would bring a wind.
+pub fn Tree.is_wind_due(self, day: DayNumber) -> Bool { day > @today and not @blown.has(@today) }
 
 fn blow(edit kites: List<Kite>, edit knots: List<Knot>, night: DayNumber) {
   claim every knot in knots { (old knots).has(knot) }

@@ -160,3 +160,21 @@ test "the tree matches a model through any visits" (visits: List<(Gap, u8)>) {
     expect ties(tree) == model_ties(model)
   }
 }
+
+test "a wind that's due blows once, however many days go by unvisited" {
+  var tree = lone_mouse()
+  for day in [5, 4] { tree.blow_if_due(march(day)) }
+  expect tree == lone_mouse()
+
+  // The M wind of the 6th would take MOUSE.
+  for day in [6, 7, 8, 2, 40] { tree.blow_if_due(march(day)) }
+  expect tree.blown == [march(4), march(5)] and words_up(tree) == ["MOUSE"]
+}
+
+test "a kite is flown on the day that's given, and from its rack" {
+  var tree = lone_mouse()
+  tree.fly_on(march(6), "FAIL")
+  expect tree.kites[1].flown_on == march(6) and tree.blown == [march(4), march(5)]
+  expect tree.fly_on(march(5), "FAIL") fails Refusal.not_in_rack('I')
+  expect tree.fly_on(march(6), "LEAF") fails Refusal.already_flown
+}
