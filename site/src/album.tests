@@ -18,6 +18,7 @@ test "the album keeps every kite, and counts no wind for days away" {
 }
 
 test "the album counts the winds that a kite was up for, though the date goes back" {
+  set_time_limit(120s)
   home = open_with(lone_mouse())
   wait(16h)
   home.reload()

@@ -17,8 +17,8 @@ import ./practice
 import ./scene { Scene }
 
 // Only restoring a backup can replace the visitor's own tree. Otherwise it's only written by
-// `keepsake.save`, which lets it do nothing but grow, and only today's visit and today's kite go
-// through there.
+// `keepsake.save`, which lets it do nothing but grow, and only today's visit, today's kite and the
+// last visit's wind go through there.
 claim never uses Storage.set except [
   keepsake.save,
   keepsake.restore,
@@ -30,7 +30,7 @@ claim never uses keepsake.restore except [backup_buttons.restore_backup]
 
 // A restore is only allowed to drop kites after a yes.
 claim before keepsake.restore(_, agreed) { agreed.is_empty() or dialog.confirm returned true }
-claim never uses keepsake.save except [keepsake.visit_today, keepsake.fly]
+claim never uses keepsake.save except [keepsake.visit_today, keepsake.fly, keepsake.save_wind]
 
 view Page() {
   <main

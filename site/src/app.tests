@@ -1,7 +1,7 @@
 import json
 import test_tabs { css, open_blank_tab, open_tab, role, wait }
-import ./samples { Visit, lone_mouse, make_visit, march, mouse_and_self }
-import ./tree { Tree }
+import ./samples { Visit, after_its_wind, lone_mouse, make_visit, march, mouse_and_self }
+import ./tree { Tree, visited }
 import ./visits { come_back, fly, kites_drawn, open_on, open_with, text_of, travel_west }
 
 with test_tabs
@@ -51,7 +51,6 @@ test "an open page that outlives its save doesn't call its tree a new one" {
   tab = open_with(lone_mouse())
   tab.store(:unsent, "tree", "scribble")
   wait(24h)
-  tab.click("Begin the day")
   expect kites_drawn(tab) == ["MOUSE"]
   expect tab.has_text(role(:alert), "so this is the last copy that could be.")
 }
@@ -60,10 +59,7 @@ test "however a save is damaged, it's set aside, and the page says which tree is
   tab = open_with(lone_mouse())
   tab.store(:unsent, "tree", "scribble", is_heard: each(true, false))
   if each(true, false) { tab.reload() }
-  if each(true, false) {
-    wait(24h)
-    if tab.is_visible("Begin the day") { tab.click("Begin the day") }
-  }
+  if each(true, false) { wait(24h) }
 
   // This is in both days' racks, and catches on LEAF.
   fly(tab, "leaf")
@@ -134,6 +130,7 @@ test "hints spell a word that can be flown, a letter at a time" {
 }
 
 test "two tabs share one kite and one wind" {
+  set_time_limit(120s)
   first = open_with(lone_mouse())
   second = open_tab("/")
   second.type("Today’s word", "seal")
@@ -141,7 +138,6 @@ test "two tabs share one kite and one wind" {
   expect kites_drawn(second) == ["MOUSE", "SELF"] and second.count(css(".tile")) == 0
 
   wait(24h)
-  first.click("Begin the day")
   second.reload()
   expect kites_drawn(first) == ["MOUSE", "SELF"] and kites_drawn(second) == ["MOUSE", "SELF"]
 }
@@ -155,14 +151,14 @@ test "a tab that missed another's kite can't fly a second" {
   expect kites_drawn(tab) == ["MOUSE", "SELF"]
 }
 
-test "a tab that missed another's kite keeps it when it begins the next day" {
+test "a tab that missed another's kite keeps it when it shows the next day" {
   tab = open_with(lone_mouse())
   var elsewhere = lone_mouse()
   elsewhere.fly("SELF")
-  wait(24h)
   tab.store(:unsent, "tree", json.encode(elsewhere), is_heard: false)
-  tab.click("Begin the day")
-  expect tab.stored(:unsent, "tree") == json.encode(mouse_and_self())
+  wait(24h)
+  expect kites_drawn(tab) == ["MOUSE", "SELF"]
+  expect tab.stored(:unsent, "tree") == json.encode(after_its_wind(elsewhere))
 }
 
 test "a kite that can't be saved is reported, and leaves the last save whole" {
@@ -180,7 +176,6 @@ test "a word that's spelled before midnight can't be flown after it" {
   tab.type("Today’s word", "seal")
   wait(15s)
   tab.click("Fly this kite")
-  tab.click("Begin the day")
   expect kites_drawn(tab) == ["MOUSE"] and tab.value("Today’s word") == ""
   expect text_of(tab, ".tile") == "EWUAAIFLR"
 }
@@ -239,9 +234,10 @@ test "a tab that's loaded in the background is no visit until it's shown" {
   tab.hide()
   wait(24h)
   tab.reload()
-  expect kites_drawn(tab) == ["MOUSE", "SELF"]
+  expect tab.stored(:unsent, "tree") == json.encode(mouse_and_self())
   tab.show()
-  expect kites_drawn(tab) == []
+  expect kites_drawn(tab) == [] and tab.texts(css(".leaving text")) == ["MOUSE", "SELF"]
+  expect tab.stored(:unsent, "tree") == json.encode(visited(mouse_and_self(), march(7)))
 }
 
 test "a newcomer is told what to do, and can read the rules" {

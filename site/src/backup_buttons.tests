@@ -1,8 +1,8 @@
 import json
 import test_tabs { BrowserTab, css, open_blank_tab, open_tab, role, wait }
 import ./samples {
-  Visit, as_first_released, done_after_its_wind, lone_mouse, make_visit, march, mouse_and_self,
-  self_just_flown,
+  Visit, after_its_wind, as_first_released, done_after_its_wind, lone_mouse, make_visit, march, mouse_and_self,
+  self_just_flown, visited_on,
 }
 import ./tree { Tree, visited }
 import ./visits { choose_file, come_back, fly, kites_drawn, open_on, open_with, text_of }
@@ -57,13 +57,13 @@ fn expect_a_on_the_20th(tab: BrowserTab) {
   expect kites_drawn(tab) == ["MOUSE", "SELF", "HOSE"]
 }
 
-test "a backup is one file, which is named for the tree's date even after midnight" {
+test "a backup is one file, which has the tree on show and its date, even after midnight" {
   tab = open_with(lone_mouse())
   fly(tab, "self")
   wait(16h)
-  expect backup.read(back_up(tab)) == self_just_flown()
-  expect tab.downloads().map(file => file.name) == ["kite-a-day-2027-03-05.json"]
-  expect tab.stored(:unsent, "tree") == json.encode(self_just_flown())
+  expect backup.read(back_up(tab)) == mouse_and_self()
+  expect tab.downloads().map(file => file.name) == ["kite-a-day-2027-03-06.json"]
+  expect tab.stored(:unsent, "tree") == json.encode(after_its_wind(self_just_flown()))
 }
 
 test "a backup has no draft, and leaves it to be flown" {
@@ -317,13 +317,12 @@ test "a tab whose own save failed still judges by another tab's save" {
 test "a restore visits the date on which it's agreed to, and a canceled one visits none" {
   tab = open_fresh(20)
   fly(tab, "host")
-  saved = tab.stored(:unsent, "tree")
   wait(15h - 10s)
   restore(tab, backup_a())
   wait(15s)
   if each(true, false) {
     tab.click("Cancel")
-    expect tab.stored(:unsent, "tree") == saved
+    expect tab.stored(:unsent, "tree") == json.encode(after_its_wind(visited_on([(20, "HOST")])))
   } else {
     tab.click("Replace my tree")
     expect text_of(tab, "#day") == "Sunday, March 21, 2027" and tab.count(css(".tile")) == 9

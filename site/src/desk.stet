@@ -22,12 +22,7 @@ pub view Desk() {
   <section id="desk" class="desk" tabindex="-1" aria-labelledby="day">
     <Heading/>
     if play.mode == :practice { <PracticeButtons/> }
-    if play.is_out_of_date {
-      <div class="note">
-        <p>"The date has changed since you were last here."</p>
-        <button class="primary" on.click={play.visit_today()}>"Begin the day"</button>
-      </div>
-    } else if play.tree.todays_kite() is some(number) {
+    if play.tree.todays_kite() is some(number) {
       kite = play.tree.kites[number]
       // Today's kite can only have gone already if the clock was put back.
       fate = if kite.is_up() { "is in the tree" } else { "has blown away" }
@@ -48,7 +43,7 @@ pub view Desk() {
       <News/>
       <Composer/>
     }
-    if not play.is_out_of_date { <Forecast/> }
+    <Forecast/>
   </section>
 }
 

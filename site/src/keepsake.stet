@@ -17,13 +17,23 @@ var calendar_day = read_calendar()
 // Of the areas, only `:unsent` keeps the last minute's saves if the browser is killed. Earlier
 // releases used `:local`, so a tree that's there is taken as the start, and is left as it was.
 live earlier_store = storage.slot("tree", Tree(@calendar_day))
-live store = storage.slot(save_key, @earlier_store.value, area: :unsent)
 
-pub live current = @store.value
+// Another tab may be the first to notice a new date.
+live store =
+  storage.slot(save_key, @earlier_store.value, area: :unsent, on.outside_change: check_calendar())
 
-// A page that's left open doesn't visit each new day by itself, since nobody may be there. It waits
-// to be asked.
-pub live is_out_of_date = @current.today != @calendar_day
+// A page that's left open shows each new day, but doesn't visit it, since nobody may be there. So
+// the save keeps the date of the last visit, and this is the tree as a visit would find it.
+pub live current = if @store.value.today == @calendar_day {
+  @store.value
+} else {
+  visited(order.filled_in(@store.value), @calendar_day)
+}
+
+pub live winds_saved = @store.value.blown.size
+
+// A tab whose save failed has a tree of its own, which mustn't replace another tab's unasked.
+pub live has_wind_to_save = @store.value.is_wind_due(@calendar_day) and not @store.has_failed
 
 // What's left once the save can't be read. A page that was already open still has its own copy.
 pub table Recovery | label: Str {
@@ -44,6 +54,22 @@ fn read_calendar() -> DayNumber {
   date.day_number()
 }
 
+fn check_calendar() {
+  today = read_calendar()
+  if today == @calendar_day { return }
+  @calendar_day = today
+
+  // A tab that was asleep may have missed another's saves.
+  @store.read_again()
+}
+
+// Saves what the last visit's wind did, so that a clock that's put back can't undo it.
+pub fn save_wind() {
+  check_calendar()
+  today = @calendar_day
+  if @has_wind_to_save { save((edit saved) => saved.blow_if_due(today)) }
+}
+
 pub fn visit_today() {
   claim never uses Tree.fly
 
@@ -52,12 +78,11 @@ pub fn visit_today() {
   save((edit saved) => saved.visit(today))
 }
 
-// Does nothing if midnight has passed since the word was spelled.
+// If the date has changed since the word was spelled, this only shows the new day.
 pub fn fly(word: Str) {
-  claim never uses Tree.visit
-
-  @calendar_day = read_calendar()
-  if not @is_out_of_date { save((edit saved) => saved.fly(word)) }
+  shown = @calendar_day
+  check_calendar()
+  if @calendar_day == shown { save((edit saved) => saved.fly_on(shown, word)) }
 }
 
 fn save<E>(change: pure fn(edit Tree) fails E) {
@@ -131,7 +156,7 @@ fn replace_save(brought: Tree, today: DayNumber, agreed: [Kite]) -> Tree fails O
 task check_calendar_regularly {
   loop {
     await sleep(30s)
-    @calendar_day = read_calendar()
+    check_calendar()
   }
 }
 
@@ -139,6 +164,6 @@ task check_calendar_regularly {
 task check_calendar_on_return {
   loop {
     await Window.wait_for(["visibilitychange", "focus"])
-    @calendar_day = read_calendar()
+    check_calendar()
   }
 }

@@ -1,7 +1,7 @@
 import json
 import page
 import test_tabs { BrowserTab, open_blank_tab, open_tab, role, wait }
-import ./samples { as_first_released, done_after_its_wind, lone_mouse, march, mouse_and_self }
+import ./samples { after_its_wind, as_first_released, done_after_its_wind, lone_mouse, march, mouse_and_self }
 import ./visits { come_back, kites_drawn, open_with }
 
 // A page test can't kill its browser, so slow/killed_browser.py checks that this area is enough.
@@ -11,22 +11,23 @@ test "each change to the tree is saved at once, in the area that outlasts a kill
   is_left_open = each(true, false)
   var tab = open_tab("/")
   var expected = Tree(march(1))
+  expect tab.stored(:unsent, "tree") == json.encode(expected)
   for word in ["DEFINE", "MARSH", "THINE"] {
-    expect tab.stored(:unsent, "tree") == json.encode(expected)
     visits.fly(tab, word)
     expected.fly(word)
     expect tab.stored(:unsent, "tree") == json.encode(expected)
 
-    expected.visit(expected.today + 1)
+    next_morning = visited(expected, expected.today + 1)
     if is_left_open {
       wait(24h)
-      tab.click("Begin the day")
+      expect tab.stored(:unsent, "tree") == json.encode(after_its_wind(expected))
     } else {
       tab = come_back(tab, 1)
+      expect tab.stored(:unsent, "tree") == json.encode(next_morning)
     }
-  }
 
-  expect tab.stored(:unsent, "tree") == json.encode(expected)
+    expected = next_morning
+  }
 }
 
 // Opens the page on March 5, with the text that an earlier release left.

@@ -1,7 +1,7 @@
 import json
 import test_tabs { BrowserTab, css, open_tab, wait }
 import ./backup
-import ./samples { five_kites, march, mouse_and_self }
+import ./samples { after_its_wind, five_kites, march, mouse_and_self }
 import ./tree { visited }
 import ./visits {
   choose_file, fly, kites_drawn, look_back, open_day, open_on, open_with, text_of, title_and_tally,
@@ -60,15 +60,16 @@ test "no key spells or flies a word, nothing is saved, and the draft is there af
   expect tab.has_text(css(".note"), "Your fullest tree yet.")
 }
 
-test "a look outlasts midnight, and today then waits to be begun" {
+test "a look outlasts midnight, saves nothing, and then gives way to the new day" {
   set_time_limit(120s)
   tab = open_with(five_kites())
   open_day(tab, "SELF")
   wait(16h)
-  expect tab.has_text(css("#day"), "March 5") and not tab.is_visible("Begin the day")
+  expect tab.has_text(css("#day"), "March 5") and is_looking(tab)
+  expect tab.stored(:unsent, "tree") == json.encode(five_kites())
   tab.click("Back to today")
-  expect tab.is_visible("Begin the day")
-    and tab.stored(:unsent, "tree") == json.encode(five_kites())
+  expect tab.has_text(css("#day"), "March 21") and text_of(tab, ".gust text") == "DDDDDDDDD"
+  expect tab.stored(:unsent, "tree") == json.encode(after_its_wind(five_kites()))
 }
 
 test "another tab's wind and kite join the past, and the day on show stays" {

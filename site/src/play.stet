@@ -18,9 +18,8 @@ pub table Mode | label: Str {
 
 pub var mode = Mode.own
 pub live tree = if @mode == :own { keepsake.current } else { practice.current }
-pub live is_out_of_date = @mode == :own and keepsake.is_out_of_date
 pub live rack = almanac.rack_on(@tree.today)
-pub live can_fly = @tree.todays_kite() is none and not @is_out_of_date and not look.is_on
+pub live can_fly = @tree.todays_kite() is none and not look.is_on
 
 pub var draft = Spelling()
 pub live word = @draft.word()
@@ -77,14 +76,27 @@ pub fn fly() {
 
 // A tab that the browser restores in the background isn't a visit until someone looks at it.
 task arrive {
-  while not Window.is_visible() { await Window.wait_for(["visibilitychange"]) }
-  visit_today()
+  await wait_until_visible()
+  with_gust(() => keepsake.visit_today())
 }
 
-pub fn visit_today() {
-  winds_before = keepsake.current.blown.size
-  keepsake.visit_today()
-  if keepsake.current.blown.size > winds_before { show_gust() }
+// On a page that was left open, the wind waits until today's tree is in sight.
+task bring_wind {
+  run while keepsake.has_wind_to_save and @mode == :own and not look.is_on
+
+  await wait_until_visible()
+  with_gust(() => keepsake.save_wind())
+}
+
+fn wait_until_visible() {
+  while not Window.is_visible() { await Window.wait_for(["visibilitychange"]) }
+}
+
+// Shows the wind, if `save` brings one.
+fn with_gust(save: fn()) {
+  winds_before = keepsake.winds_saved
+  save()
+  if keepsake.winds_saved > winds_before { show_gust() }
 }
 
 pub fn restore(brought: Tree, agreed: [Kite]) {

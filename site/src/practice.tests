@@ -1,6 +1,6 @@
 import json
 import test_tabs { css, open_tab, wait }
-import ./samples { mouse_and_self }
+import ./samples { after_its_wind, mouse_and_self }
 import ./tree { Tree }
 import ./visits { kites_drawn, open_with, text_of }
 
@@ -40,8 +40,13 @@ test "practice leaves the visitor's own tree alone" {
 
   // Midnight doesn't interrupt it.
   wait(24h)
-  for button in ["Hint", "Next day", "Grow a week", "Start over", "My tree"] { tab.click(button) }
-  expect tab.stored(:unsent, "tree") == saved and kites_drawn(tab) == ["MOUSE", "SELF"]
+  for button in ["Hint", "Next day", "Grow a week", "Start over"] { tab.click(button) }
+  expect tab.stored(:unsent, "tree") == saved
+
+  // All that has happened to it is the wind of March 6.
+  tab.click("My tree")
+  expect tab.stored(:unsent, "tree") == json.encode(after_its_wind(mouse_and_self()))
+  expect kites_drawn(tab) == [] and tab.texts(css(".leaving text")) == ["MOUSE", "SELF"]
   expect tab.stored(:local, "tree") == saved and not tab.is_visible("Next day")
 }
 

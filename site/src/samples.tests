@@ -6,7 +6,7 @@
 import time { DayNumber }
 import ./almanac
 import ./dictionary
-import ./tree { Tree }
+import ./tree { Tree, visited }
 
 pub fn march(day: Int) -> DayNumber { 20_877 + day }
 
@@ -31,6 +31,9 @@ pub fn mouse_and_self() -> Tree {
   grown.visit(march(6))
   grown
 }
+
+// What a page saves once it's been left open past the tree's day: the wind, but no later visit.
+pub fn after_its_wind(grown: Tree) -> Tree { visited(visited(grown, grown.today + 1), grown.today) }
 
 // How long it is until the next visit.
 pub table Gap  | days: Int {

@@ -1,0 +1,203 @@
+// A page that's left open while the date changes. A page test's clock can't be put back, so that's
+// in test/clock_put_back.py.
+import json
+import test_tabs { BrowserTab, css, open_blank_tab, open_tab, role, wait }
+import ./samples { after_its_wind, lone_mouse, march, self_just_flown }
+import ./tree { Tree, visited }
+import ./visits { fly, kites_drawn, open_day, open_with, text_of, title_and_tally }
+
+with test_tabs
+
+// Opens the page ten seconds before the tree's day ends.
+fn open_late(saved: Tree) -> BrowserTab {
+  blank = open_blank_tab()
+  wait(15h - 10s)
+  blank.close()
+  open_with(saved)
+}
+
+fn wait_for_a_minute_past_midnight() { wait(70s) }
+
+fn expect_march_6(tab: BrowserTab) {
+  expect title_and_tally(tab) == "Saturday, March 6, 2027: 2 kites, held by 2 knots"
+  expect text_of(tab, "#news") == "Last night’s C wind took no kite."
+  expect text_of(tab, ".tile") == "EWUAAIFLR" and tab.value("Today’s word") == ""
+  expect tab.is_visible("The wind tonight: M") and not tab.is_visible("Begin the day")
+}
+
+fn album_rows(tab: BrowserTab) -> List<Text> {
+  tab.click("Album")
+  rows = tab.texts(css("tbody tr"))
+  tab.click("Close the album")
+  rows
+}
+
+test "each new day is shown with no press, and its kite can be flown straight away" {
+  set_time_limit(120s)
+  tab = open_late(self_just_flown())
+  wait_for_a_minute_past_midnight()
+  expect_march_6(tab)
+  fly(tab, "fail")
+  expect text_of(tab, "#tally") == "3 kites, held by 3 knots"
+
+  wait(24h)
+  expect text_of(tab, "#news") == "Last night’s M wind took MOUSE and SELF."
+  expect text_of(tab, "#tally") == "1 kite, held by 1 knot" and text_of(tab, ".tile") == "HLPBIMAES"
+  expect album_rows(tab) == [
+    "FAIL Mar 6, 2027 In the tree 1",
+    "SELF Mar 5, 2027 Blew away Mar 6, 2027 1",
+    "MOUSE Mar 4, 2027 Blew away Mar 6, 2027 2",
+  ]
+
+  for button in ["Album", "Save a picture", "Close the album"] { tab.click(button) }
+  picture = tab.downloads()[0]
+  expect picture.name == "kites-2027-03-07.svg"
+  expect ["MOUSE", "SELF", "FAIL"].filter(word => picture.text().contains(">{word}<")) == ["FAIL"]
+
+  fly(tab, "miles")
+  expect text_of(tab, "#tally") == "2 kites, held by 4 knots"
+  tab.reload()
+  expect text_of(tab, "#tally") == "2 kites, held by 4 knots"
+}
+
+test "a page that's left alone shows each day, but meets only the last visit's wind" {
+  set_time_limit(120s)
+  tab = open_late(self_just_flown())
+  wait_for_a_minute_past_midnight()
+  expect_march_6(tab)
+
+  // Neither of these is a visit, so the M wind, which would take both kites, never blows.
+  tab.hide()
+  tab.show()
+  expect album_rows(tab).size == 2
+  wait(24h)
+  for _ in 0..2 {
+    expect title_and_tally(tab) == "Sunday, March 7, 2027: 2 kites, held by 2 knots"
+    expect text_of(tab, "#news")
+      == "After your visit on Mar 5, the C wind took no kite. The air has been still since."
+    tab.reload()
+  }
+
+  expect tab.stored(:unsent, "tree") == json.encode(visited(self_just_flown(), march(7)))
+}
+
+test "a draft that's submitted just after midnight isn't flown, though it fits the new rack" {
+  set_time_limit(120s)
+  tab = open_late(self_just_flown())
+  wait(24h)
+  tab.reload()
+  tab.type("Today’s word", "ale")
+  wait(11s)
+  expect text_of(tab, "#day") == "Saturday, March 6, 2027"
+  tab.press("enter")
+  expect title_and_tally(tab)
+    == "Sunday, March 7, 2027: Nothing hangs here but the ribbons on the branches."
+  expect tab.value("Today’s word") == "" and album_rows(tab).size == 2
+  fly(tab, "ale")
+  expect text_of(tab, "#tally") == "1 kite, held by 1 knot"
+}
+
+test "a draft that's left overnight is cleared" {
+  tab = open_late(lone_mouse())
+  tab.type("Today’s word", "leaf")
+  wait_for_a_minute_past_midnight()
+  expect text_of(tab, ".tile") == "EWUAAIFLR" and tab.value("Today’s word") == ""
+  expect tab.stored(:unsent, "tree") == json.encode(after_its_wind(lone_mouse()))
+}
+
+test "a hidden tab shows the new day, and its wind, as soon as it's brought forward" {
+  tab = open_late(self_just_flown())
+  tab.hide()
+
+  // The first is too soon for the page's timer to have noticed midnight.
+  wait(each(11s, 10m))
+  expect tab.stored(:unsent, "tree") == json.encode(self_just_flown())
+  tab.show()
+  expect_march_6(tab)
+  expect text_of(tab, ".gust text") == "CCCCCCCCC"
+}
+
+test "two open tabs both show the new day, and share its wind and its kite" {
+  first = open_late(self_just_flown())
+  second = open_tab("/")
+  wait_for_a_minute_past_midnight()
+  for tab in [first, second] { expect_march_6(tab) }
+  second.type("Today’s word", "fair")
+  fly(first, "fail")
+  expect second.is_visible("FAIL is in the tree.") and second.count(css(".tile")) == 0
+  for tab in [first, second] {
+    expect album_rows(tab) == [
+      "FAIL Mar 6, 2027 In the tree 0",
+      "SELF Mar 5, 2027 In the tree 1",
+      "MOUSE Mar 4, 2027 In the tree 2",
+    ]
+  }
+}
+
+test "a tab follows at once when another is the first to see the new day" {
+  tab = open_late(self_just_flown())
+  wait(11s)
+  _ = open_tab("/")
+  expect_march_6(tab)
+}
+
+test "a kite is flown on the date on show, though a tab on another date saved last" {
+  tab = open_late(lone_mouse())
+  tab.type("Today’s word", "leaf")
+  tab.store(:unsent, "tree", json.encode(visited(lone_mouse(), march(6))), is_heard: false)
+  tab.click("Fly this kite")
+  expect text_of(tab, "#day") == "Friday, March 5, 2027"
+  expect album_rows(tab) == ["LEAF Mar 5, 2027 In the tree 0", "MOUSE Mar 4, 2027 In the tree 2"]
+}
+
+test "a tab that slept through another's visit shows the newest tree on the new day" {
+  set_time_limit(120s)
+  tab = open_late(self_just_flown())
+  wait_for_a_minute_past_midnight()
+  var elsewhere = visited(self_just_flown(), march(6))
+  elsewhere.fly("FAIL")
+  tab.store(:unsent, "tree", json.encode(elsewhere), is_heard: false)
+  wait(24h)
+  expect kites_drawn(tab) == ["FAIL"]
+}
+
+test "a tab whose save failed shows the new day, without replacing another tab's tree" {
+  tab = open_late(lone_mouse())
+  tab.set_storage_full(true)
+  fly(tab, "self")
+  tab.set_storage_full(false)
+  var elsewhere = lone_mouse()
+  elsewhere.fly("SEAL")
+  tab.store(:unsent, "tree", json.encode(elsewhere))
+  wait_for_a_minute_past_midnight()
+  expect_march_6(tab)
+  expect tab.stored(:unsent, "tree") == json.encode(elsewhere)
+}
+
+test "the new day is shown even if there's no room to save its wind" {
+  tab = open_late(self_just_flown())
+  tab.set_storage_full(true)
+  wait_for_a_minute_past_midnight()
+  expect_march_6(tab)
+  expect tab.has_text(role(:alert), "couldn't be saved")
+}
+
+test "a past day stays on show over midnight" {
+  tab = open_late(self_just_flown())
+  open_day(tab, "MOUSE")
+  wait_for_a_minute_past_midnight()
+  expect title_and_tally(tab) == "Thursday, March 4, 2027: 1 kite, held by 1 knot"
+  tab.click("Back to today")
+  expect_march_6(tab)
+}
+
+test "Practice keeps its day and draft over midnight" {
+  tab = open_late(self_just_flown())
+  tab.click("Practice")
+  for _ in 0..7 { tab.click("Hint") }
+  (screen, word) = (tab.screen(), tab.value("Today’s word"))
+  wait_for_a_minute_past_midnight()
+  expect tab.screen() == screen and tab.value("Today’s word") == word and word.size >= 3
+  tab.click("My tree")
+  expect_march_6(tab)
+}
