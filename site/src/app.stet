@@ -32,6 +32,10 @@ claim never uses keepsake.restore except [backup_buttons.restore_backup]
 claim before keepsake.restore(_, agreed) { agreed.is_empty() or dialog.confirm returned true }
 claim never uses keepsake.save except [keepsake.visit_today, keepsake.fly, keepsake.save_wind]
 
+// Days away never damage the tree, so nothing visits a day but opening the page, spelling, flying a
+// kite and restoring a backup.
+claim never uses keepsake.visit_today except [play.arrive, play.type_word, play.toggle_tile]
+
 view Page() {
   <main
     class="page light"

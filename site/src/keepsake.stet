@@ -78,6 +78,11 @@ pub fn visit_today() {
   save((edit saved) => saved.visit(today))
 }
 
+// Makes a visit of the day that an open page has moved on to, unless that's over too.
+pub fn visit_day_shown() {
+  if @store.value.today != @calendar_day and read_calendar() == @calendar_day { visit_today() }
+}
+
 // If the date has changed since the word was spelled, this only shows the new day.
 pub fn fly(word: Str) {
   shown = @calendar_day

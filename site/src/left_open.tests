@@ -4,7 +4,7 @@ import json
 import test_tabs { BrowserTab, css, open_blank_tab, open_tab, role, wait }
 import ./samples { after_its_wind, lone_mouse, march, self_just_flown }
 import ./tree { Tree, visited }
-import ./visits { fly, kites_drawn, open_day, open_with, text_of, title_and_tally }
+import ./visits { come_back, fly, kites_drawn, open_day, open_with, text_of, title_and_tally }
 
 with test_tabs
 
@@ -79,6 +79,30 @@ test "a page that's left alone shows each day, but meets only the last visit's w
   }
 
   expect tab.stored(:unsent, "tree") == json.encode(visited(self_just_flown(), march(7)))
+}
+
+test "spelling makes a visit of the day, so its wind blows though no kite is flown" {
+  tab = open_late(self_just_flown())
+  wait_for_a_minute_past_midnight()
+  match each("key", "tile", "hint") {
+    "key" => tab.press_in("Hint", "f")
+    "tile" => tab.click(css(".tile", text: "F"))
+    else => tab.click("Hint")
+  }
+
+  expect tab.value("Today’s word").size == 1
+  expect text_of(come_back(tab, 1), "#news") == "Last night’s M wind took MOUSE and SELF."
+}
+
+test "spelling from a rack whose day is over visits no day" {
+  set_time_limit(120s)
+  tab = open_late(self_just_flown())
+  wait(24h + 11s)
+  tab.type("Today’s word", "ale")
+  expect text_of(tab, "#day") == "Saturday, March 6, 2027"
+  tab.press("enter")
+  expect title_and_tally(tab) == "Sunday, March 7, 2027: 2 kites, held by 2 knots"
+  expect tab.stored(:unsent, "tree") == json.encode(after_its_wind(self_just_flown()))
 }
 
 test "a draft that's submitted just after midnight isn't flown, though it fits the new rack" {

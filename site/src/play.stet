@@ -58,9 +58,20 @@ pub fn toggle_kite(kite: Size) {
 
 pub fn show_night(ahead: Size) { @night_shown = ahead }
 
-pub fn type_word(text: Str) { @draft = Spelling.typed(@rack, text) }
+pub fn type_word(text: Str) {
+  count_as_visit()
+  @draft = Spelling.typed(@rack, text)
+}
 
-pub fn toggle_tile(tile: Size) { @draft.toggle(@rack, tile) }
+pub fn toggle_tile(tile: Size) {
+  count_as_visit()
+  @draft.toggle(@rack, tile)
+}
+
+// Spelling shows that someone is there, so tonight's wind will blow as forecast.
+fn count_as_visit() {
+  if @mode == :own { keepsake.visit_day_shown() }
+}
 
 // Gives away one more letter of the strongest word.
 pub fn hint() {
