@@ -2,7 +2,7 @@
 // in test/clock_put_back.py.
 import json
 import test_tabs { BrowserTab, css, open_blank_tab, open_tab, role, wait }
-import ./samples { after_its_wind, lone_mouse, march, self_just_flown }
+import ./samples { after_its_wind, lone_mouse, march, mouse_and_self, self_just_flown }
 import ./tree { Tree, visited }
 import ./visits { come_back, fly, kites_drawn, open_day, open_with, text_of, title_and_tally }
 
@@ -224,4 +224,17 @@ test "Practice keeps its day and draft over midnight" {
   expect tab.screen() == screen and tab.value("Today’s word") == word and word.size >= 3
   tab.click("My tree")
   expect_march_6(tab)
+}
+
+test "a picture that's saved while the wind is still on show has no kite that it took" {
+  set_time_limit(120s)
+  tab = open_late(mouse_and_self())
+  fly(tab, "fail")
+  tab.click("Album")
+  wait(31s)
+  expect tab.count(css(".leaving")) == 2
+  tab.click("Save a picture")
+  picture = tab.downloads()[0].text()
+  expect ["MOUSE", "SELF", "FAIL"].filter(word => picture.contains(">{word}<")) == ["FAIL"]
+  expect not picture.contains("gust")
 }

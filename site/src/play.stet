@@ -130,6 +130,8 @@ pub fn pass_practice_night() {
 
 pub live is_gusting = show_gust.running and not look.is_on
 
+pub fn end_gust() { show_gust.stop() }
+
 action show_gust() {
   restart if running
 

@@ -41,6 +41,8 @@ action save_picture() {
 
   claim never uses Storage.set
 
+  // A gust still draws the kites that it took.
+  play.end_gust()
   await next_draw()
   scene = document.get_element_by_id("scene") else return
   Files.download(File([scene.outer_html], "kites-{wording.date_of(look.tree.today)}.svg"))
