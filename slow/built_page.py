@@ -1,4 +1,4 @@
-"""The built page in a real Chromium, for the scripts beside this one."""
+"""The built page in a real Chromium, for the scripts beside this one and in test/."""
 import fcntl, functools, http.server, json, os, signal, subprocess, threading, time
 
 NOON_ON_MARCH_1_2027 = 1_803_902_400_000
@@ -48,10 +48,16 @@ class Browser:
         return self.call("Runtime.evaluate", expression=code, returnByValue=True,
                          awaitPromise=True)["result"].get("value")
 
-    def fly(self, word):
+    def move_clock(self, days):
+        self.evaluate(f"{{ const now = Date.now; Date.now = () => now() + {days * DAY} }}")
+
+    def spell(self, word):
         self.evaluate("document.getElementById('word').focus()")
         self.call("Input.insertText", text=word)
         time.sleep(1)
+
+    def fly(self, word):
+        self.spell(word)
         self.evaluate("document.querySelector('.composer .primary').click()")
         time.sleep(2)
 
@@ -76,9 +82,13 @@ class QuietHandler(http.server.SimpleHTTPRequestHandler):
 
 
 def build_and_serve(folder):
-    """Gives the page's address, where it's served until the script ends."""
     subprocess.run(["stet", "build", "-o", f"{folder}/site"], check=True)
-    handler = functools.partial(QuietHandler, directory=f"{folder}/site")
+    return serve(f"{folder}/site")
+
+
+def serve(site):
+    """Gives the page's address, where it's served until the script ends."""
+    handler = functools.partial(QuietHandler, directory=site)
     server = http.server.ThreadingHTTPServer(("127.0.0.1", 0), handler)
     threading.Thread(target=server.serve_forever, daemon=True).start()
     return f"http://127.0.0.1:{server.server_port}/"
