@@ -245,6 +245,7 @@ test "a newcomer is told what to do, and can read the rules" {
   expect tab.has_text(css("#news"), "Hang one word in this tree each day")
   tab.click("How it works")
   expect tab.is_visible("Days away do no harm.")
+  expect tab.is_visible("You can leave the page open.")
   expect tab.is_visible("Look back at the tree as it was.")
   tab.click("Got it")
   expect tab.count(role(:dialog)) == 0

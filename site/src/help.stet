@@ -30,7 +30,13 @@ pub view Help(on.close) {
       </li>
       <li>
         <b>"Days away do no harm."</b>
-        " The wind blows only on the night after a day when you’ve opened the page."
+        " The wind blows only on the night after a day when you’ve opened the page, or spelled on"
+        " your tree."
+      </li>
+      <li>
+        <b>"You can leave the page open."</b>
+        " It shows each new day by itself, and clears any word that you haven’t flown. Until you"
+        " spell, that still counts as a day away."
       </li>
       <li>
         <b>"Look back at the tree as it was."</b>
