@@ -15,6 +15,7 @@ import ./past_desk { PastDesk }
 import ./play
 import ./practice
 import ./scene { Scene }
+import ./tree { Tree }
 
 // Only restoring a backup can replace the visitor's own tree. Otherwise it's only written by
 // `keepsake.save`, which lets it do nothing but grow, and only today's visit, today's kite and the
@@ -35,6 +36,9 @@ claim never uses keepsake.save except [keepsake.visit_today, keepsake.fly, keeps
 // Days away never damage the tree, so nothing visits a day but opening the page, spelling, flying a
 // kite and restoring a backup.
 claim never uses keepsake.visit_today except [play.arrive, play.type_word, play.toggle_tile]
+
+// The visitor's kite is only flown on the date that the clock has just given.
+claim before Tree.fly_on(_, day, _) { keepsake.read_calendar returned day }
 
 view Page() {
   <main

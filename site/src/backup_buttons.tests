@@ -1,8 +1,8 @@
 import json
 import test_tabs { BrowserTab, css, open_blank_tab, open_tab, role, wait }
 import ./samples {
-  Visit, after_its_wind, as_first_released, done_after_its_wind, lone_mouse, make_visit, march, mouse_and_self,
-  self_just_flown, visited_on,
+  Visit, after_its_wind, as_first_released, done_after_its_wind, lone_mouse, make_visit, march,
+  mouse_and_self, self_just_flown, visited_on,
 }
 import ./tree { Tree, visited }
 import ./visits { choose_file, come_back, fly, kites_drawn, open_on, open_with, text_of }

@@ -49,7 +49,7 @@ live restored_at =
 
 pub live latest_restore = @restored_at.value
 
-fn read_calendar() -> DayNumber {
+pub fn read_calendar() -> DayNumber {
   date = locale.local_date(Clock.now()) else panic("the device's clock has no date")
   date.day_number()
 }
@@ -65,6 +65,9 @@ fn check_calendar() {
 
 // Saves what the last visit's wind did, so that a clock that's put back can't undo it.
 pub fn save_wind() {
+  claim never uses Tree.fly
+  claim never uses Tree.visit except [Tree.blow_if_due]
+
   check_calendar()
   today = @calendar_day
   if @has_wind_to_save { save((edit saved) => saved.blow_if_due(today)) }
@@ -85,15 +88,18 @@ pub fn visit_day_shown() {
 
 // If the date has changed since the word was spelled, this only shows the new day.
 pub fn fly(word: Str) {
+  claim never uses Tree.fly except [Tree.fly_on]
+  claim never uses Tree.visit except [Tree.fly_on]
+
   shown = @calendar_day
-  check_calendar()
-  if @calendar_day == shown { save((edit saved) => saved.fly_on(shown, word)) }
+  if read_calendar() != shown { return check_calendar() }
+  save((edit saved) => saved.fly_on(shown, word))
 }
 
 fn save<E>(change: pure fn(edit Tree) fails E) {
   @store.read_again()
   if @store.is_unreadable or (@store.found is none and @earlier_store.is_unreadable) {
-    @recovery = if @current.kites.is_empty() { :new_tree } else { :last_copy }
+    @recovery = if @store.value.kites.is_empty() { :new_tree } else { :last_copy }
   }
 
   // A wind may take the knots that show the order of the first release's kites, so that's written

@@ -1,7 +1,9 @@
 import json
 import page
 import test_tabs { BrowserTab, open_blank_tab, open_tab, role, wait }
-import ./samples { after_its_wind, as_first_released, done_after_its_wind, lone_mouse, march, mouse_and_self }
+import ./samples {
+  after_its_wind, as_first_released, done_after_its_wind, lone_mouse, march, mouse_and_self,
+}
 import ./visits { come_back, kites_drawn, open_with }
 
 // A page test can't kill its browser, so slow/killed_browser.py checks that this area is enough.
