@@ -1,5 +1,5 @@
 #!/usr/bin/env python3
-"""Grows five years of the strongest words in the built page, and times looking back at them.
+"""Grows five years of the strongest words in the built page, and times past days and new ones.
 
 A page test's clock is simulated, so it can't time anything. Run this from the project's top.
 """
@@ -59,5 +59,20 @@ with tempfile.TemporaryDirectory() as folder:
                 times["slowest other day"] = max(slide_to(browser, day) for day in range(0, 1831, 61))
             print(f"{name}: {times}")
             assert not has_past or max(times.values()) < SECOND, "a day took too long to open"
+
+        # The same tree as the visitor's own, on a page that's left open over two midnights.
+        with open(f"{folder}/backup.json", "w") as backup:
+            json.dump({"format": "kite_a_day_backup", "tree": grown}, backup)
+        press(browser, "[aria-label='Close the album']")
+        press(browser, "[role=tab]", "My tree")
+        browser.restore(f"{folder}/backup.json")
+        assert browser.kites(), "the backup wasn't restored"
+        for date in ("March 2", "March 3"):
+            browser.move_clock(1)
+            times = {"new day": timed(browser, "window.dispatchEvent(new Event('focus'))"),
+                     "first tile": press(browser, ".tile"), "next tile": press(browser, ".tile")}
+            print(f"{date}: {times}")
+            assert date in browser.evaluate("document.getElementById('day').textContent")
+            assert max(times.values()) < 2 * SECOND, "the new day took too long"
     finally:
         browser.kill()

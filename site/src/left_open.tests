@@ -2,7 +2,10 @@
 // in test/clock_put_back.py.
 import json
 import test_tabs { BrowserTab, css, open_blank_tab, open_tab, role, wait }
-import ./samples { after_its_wind, lone_mouse, march, mouse_and_self, self_just_flown }
+import ./samples {
+  after_its_wind, as_first_released, done_after_its_wind, lone_mouse, march, mouse_and_self,
+  self_just_flown,
+}
 import ./tree { Tree, visited }
 import ./visits { come_back, fly, kites_drawn, open_day, open_with, text_of, title_and_tally }
 
@@ -204,6 +207,13 @@ test "the new day is shown even if there's no room to save its wind" {
   wait_for_a_minute_past_midnight()
   expect_march_6(tab)
   expect tab.has_text(role(:alert), "couldn't be saved")
+}
+
+test "a first release's tree has its order saved with the wind that an open page brings" {
+  grown = visited(done_after_its_wind(), march(2))
+  tab = open_late(as_first_released(grown))
+  wait_for_a_minute_past_midnight()
+  expect tab.stored(:unsent, "tree") == json.encode(after_its_wind(grown))
 }
 
 test "a past day stays on show over midnight" {
