@@ -61,3 +61,49 @@ README.md allows each of these, but they could hurt a visitor.
   nested, indented, marked with a BOM, dated year 1 or 9999, or restored twice.
 - Five years of kites, by slow/five_years.py. A new day took 0.5 s, and a past day 0.3 s.
 - Reading the stems of the word list for endings that the rules would misspell.
+
+## January 8, 2027, a second look, at 34ac08f
+
+No new bug. The code hasn't changed, so the two above are still open. This review looked at the advice
+that the page gives, real keys and touches, earlier releases, and the limits that README.md names. All
+was seen in the built page, in Chromium. Each case again starts with MOUSE flown on March 4, 2027, SELF
+on March 5, and the page left open.
+
+### For the owner to decide
+
+README.md allows each of these, but they could hurt or surprise a visitor.
+
+1. **Should a clock that's ahead for half a minute cost kites, with no press?** Reload on March 6, and
+   don't fly yet. Put the clock a day ahead for 32 seconds, and then right again, without touching the
+   page. It's back on March 6 with a bare tree, and says "After your visit on Mar 6, the M wind took
+   MOUSE and SELF." That day's kite can no longer be tied to them. README.md names an early wind as a
+   limit, but since an open page follows the date, nobody has to do anything for it to blow.
+2. **Should a good copy in an open tab give way to a new tree, unannounced?** Cut the saved text short,
+   and open a second tab. That one says that the save couldn't be read, and starts a new tree, while
+   the first still has both kites. Fly LEAF in the second. The first now has only LEAF, in its album
+   too, and never shows a notice. Only the damaged text is set aside, so the last whole copy is gone.
+3. **Should a kite from an earlier release's pinned tab be lost without a word?** Start on the build of
+   b819ced, which saves in `:local`. On March 6, open today's build in a second tab, and close it. In
+   the first, press "Begin the day", and fly FAIL: "FAIL is in the tree." After a reload, the album has
+   only MOUSE and SELF. This matters only if such a release is still open somewhere.
+4. **Should a date that had its kite be able to miss its wind?** Fly FAIL on March 6. Put the clock back
+   to March 5, as a trip west might, and reload. When March 6 comes again, the open page says that
+   tonight's wind "takes MOUSE and SELF". Reload on March 7, and all three are up, since that wind never
+   blew. Nothing is lost, but the spec gives each date its wind, and any wind can be dodged this way.
+
+### Tried, with nothing wrong
+
+- About 600 days of play, through a new year and a leap day, against a model written for this review.
+  It checked what a draft ties and keeps up, each night's sentence, the warning marks, Coming loose and
+  its pairs, a kite's chain, the news, and that Hint gives a strongest word. Nothing differed.
+- About 4,500 random clicks, double clicks, keys, date changes and restores in two windows, with no
+  panic. The 46 pictures that they saved are all well formed, with no draft or gust.
+- Typing in the middle of a word, very fast, with digits and spaces, by pasting, and through an input
+  method, also over midnight. Enter repeated at midnight, and sent just as the page catches up.
+- Upgrading from the builds of b819ced, 878e736 and f5f5f05, with the old tab still open.
+- A killed browser that's reopened in two windows at once, reloaded straight away, or killed again, and
+  one that's killed just after its first kite ever.
+- Storage that's blocked, which the page reports. A backup and a restore while it's full. A save that's
+  damaged twice, which sets both texts aside. A file of 700 MB as a backup.
+- An album of 221 kites, sorted and paged. Scrolling, zooming and choosing kites by touch, a screen
+  320 pixels wide, and dark mode.
