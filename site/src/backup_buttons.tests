@@ -5,16 +5,9 @@ import ./samples {
   mouse_and_self, self_just_flown, visited_on,
 }
 import ./tree { Tree, visited }
-import ./visits { choose_file, come_back, fly, kites_drawn, open_on, open_with, text_of }
+import ./visits { back_up, choose_file, come_back, fly, kites_drawn, open_on, open_with, text_of }
 
 with test_tabs
-
-// Saves a backup from the album, and gives its text.
-fn back_up(tab: BrowserTab) -> Text {
-  for button in ["Album", "Save a backup", "Close the album"] { tab.click(button) }
-  file = tab.downloads().last() else panic("nothing was downloaded")
-  file.text()
-}
 
 // Restores from the album, and leaves that open.
 fn restore(tab: BrowserTab, contents: [u8]) {

@@ -17,6 +17,15 @@ pub fn open_on(day: Int, saved: Tree) -> BrowserTab {
   tab
 }
 
+// Flies MOUSE on March 4 and SELF on March 5, and leaves the page open.
+pub fn fly_mouse_and_self() -> BrowserTab {
+  first = come_back(open_blank_tab(), 3)
+  fly(first, "mouse")
+  tab = come_back(first, 1)
+  fly(tab, "self")
+  tab
+}
+
 pub fn come_back(tab: BrowserTab, days: Int) -> BrowserTab {
   tab.close()
   wait(24h * days)
@@ -53,6 +62,24 @@ pub fn look_back(tab: BrowserTab) {
 pub fn open_day(tab: BrowserTab, word: Str) {
   tab.click("Album")
   tab.click(css(".row-link", text: word))
+}
+
+pub fn last_download(tab: BrowserTab) -> Text {
+  file = tab.downloads().last() else panic("nothing was downloaded")
+  file.text()
+}
+
+// Saves a backup from the album, and gives its text.
+pub fn back_up(tab: BrowserTab) -> Text {
+  for button in ["Album", "Save a backup", "Close the album"] { tab.click(button) }
+  last_download(tab)
+}
+
+// Restores a backup in a browser that has none of the site's data.
+pub fn restore_elsewhere(contents: [u8]) -> BrowserTab {
+  tab = open_tab("/", browser: "phone")
+  choose_file(tab, contents)
+  tab
 }
 
 pub fn choose_file(tab: BrowserTab, contents: [u8]) {
