@@ -1,6 +1,8 @@
 // Which winds blow on a page that's left open, and in the backups that it saves.
-import test_tabs { wait }
-import ./visits { back_up, fly_mouse_and_self, restore_elsewhere, text_of }
+import json
+import test_tabs { BrowserTab, wait }
+import ./samples { march, visited_on }
+import ./visits { back_up, come_back, fly_mouse_and_self, look_back, restore_elsewhere, text_of }
 
 with test_tabs
 
@@ -23,4 +25,41 @@ test "a backup brings the wind of the day on show only if that day was visited" 
   wait(24h * 14)
   fresh = restore_elsewhere(file)
   expect text_of(fresh, "#tally") == tally and text_of(fresh, "#news").starts_with(news)
+}
+
+table Pastime | is_visit: Bool {
+  only_look   | false
+  practice    | false
+  look_back   | false
+  spell       | true
+  reload      | true
+}
+
+// A look back is left on, so that the next day's wind isn't saved.
+fn spend_day(tab: BrowserTab, pastime: Pastime) {
+  if pastime != :only_look and tab.is_visible("Back to today") { tab.click("Back to today") }
+  match pastime {
+    :only_look => {}
+    :practice => for button in ["Practice", "Hint", "My tree"] { tab.click(button) }
+    :look_back => look_back(tab)
+    :spell => tab.type("Today’s word", "a")
+    :reload => tab.reload()
+  }
+}
+
+test "however its days were spent, a restored backup is the tree that its own page then has" {
+  set_time_limit(120s)
+  tab = fly_mouse_and_self()
+  var visits: List<(Int, Str)> = [(4, "MOUSE"), (5, "SELF")]
+  for day, pastime in [each(Pastime.all), each(Pastime.only_look, Pastime.spell)] {
+    wait(24h)
+    spend_day(tab, pastime)
+    if pastime.is_visit { visits.push((6 + day, "")) }
+  }
+
+  file = back_up(tab)
+  home = come_back(tab, 2)
+  expected = json.encode(visited_on(visits + [(9, "")]))
+  expect home.stored(:unsent, "tree") == expected
+  expect restore_elsewhere(file).stored(:unsent, "tree") == expected
 }
