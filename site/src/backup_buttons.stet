@@ -13,7 +13,7 @@ fn save_backup() {
   claim never uses Storage.set
 
   name = "kite-a-day-{wording.date_of(keepsake.current.today)}.json"
-  Files.download(Files.from_bytes(name, "application/json", backup.write(keepsake.current)))
+  Files.download(Files.from_bytes(name, "application/json", backup.write(keepsake.last_visited)))
 }
 
 action restore_backup(file: File) {

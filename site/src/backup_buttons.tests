@@ -50,11 +50,11 @@ fn expect_a_on_the_20th(tab: BrowserTab) {
   expect kites_drawn(tab) == ["MOUSE", "SELF", "HOSE"]
 }
 
-test "a backup is one file, which has the tree on show and its date, even after midnight" {
+test "a backup is one file, which is named for the date on show, and has the last visit's tree" {
   tab = open_with(lone_mouse())
   fly(tab, "self")
   wait(16h)
-  expect backup.read(back_up(tab)) == mouse_and_self()
+  expect backup.read(back_up(tab)) == after_its_wind(self_just_flown())
   expect tab.downloads().map(file => file.name) == ["kite-a-day-2027-03-06.json"]
   expect tab.stored(:unsent, "tree") == json.encode(after_its_wind(self_just_flown()))
 }

@@ -23,11 +23,16 @@ live store =
   storage.slot(save_key, @earlier_store.value, area: :unsent, on.outside_change: check_calendar())
 
 // A page that's left open shows each new day, but doesn't visit it, since nobody may be there. So
-// the save keeps the date of the last visit, and this is the tree as a visit would find it.
-pub live current = if @store.value.today == @calendar_day {
-  @store.value
+// this has the date of the last visit, and is what a save or a backup holds.
+pub live last_visited = @store.value
+
+pub live is_day_visited = @last_visited.today == @calendar_day
+
+// The tree on show, which is as a visit would find it.
+pub live current = if @is_day_visited {
+  @last_visited
 } else {
-  visited(order.filled_in(@store.value), @calendar_day)
+  visited(order.filled_in(@last_visited), @calendar_day)
 }
 
 pub live winds_saved = @store.value.blown.size
@@ -83,7 +88,7 @@ pub fn visit_today() {
 
 // Makes a visit of the day that an open page has moved on to, unless that's over too.
 pub fn visit_day_shown() {
-  if @store.value.today != @calendar_day and read_calendar() == @calendar_day { visit_today() }
+  if not @is_day_visited and read_calendar() == @calendar_day { visit_today() }
 }
 
 // If the date has changed since the word was spelled, this only shows the new day.
