@@ -1,10 +1,12 @@
 // Which winds blow on a page that's left open, and in the backups that it saves.
 import json
-import test_tabs { BrowserTab, wait }
+import test_tabs { BrowserTab, open_tab, wait }
 import ./samples { march, visited_on }
 import ./visits { back_up, come_back, fly_mouse_and_self, look_back, restore_elsewhere, text_of }
 
 with test_tabs
+
+const proviso = "Tonight’s wind blows only if you spell or reload today."
 
 test "a backup brings the wind of the day on show only if that day was visited" {
   (typed, tally, news) = each(
@@ -25,6 +27,31 @@ test "a backup brings the wind of the day on show only if that day was visited" 
   wait(24h * 14)
   fresh = restore_elsewhere(file)
   expect text_of(fresh, "#tally") == tally and text_of(fresh, "#news").starts_with(news)
+}
+
+test "every tab says that tonight's wind waits for a visit, until there has been one" {
+  set_time_limit(120s)
+  is_typed = each(true, false)
+  tabs = [fly_mouse_and_self(), open_tab("/")]
+  for tab in tabs { expect not tab.is_visible(proviso) }
+  wait(24h)
+  tabs[0].click("Practice")
+  expect not tabs[0].is_visible(proviso)
+  tabs[0].click("My tree")
+  for tab in tabs { expect tab.is_visible(proviso) }
+
+  if is_typed { tabs[0].type("Today’s word", "f") }
+  for tab in tabs { expect tab.is_visible(proviso) != is_typed }
+  wait(24h)
+  tally = if is_typed {
+    "Nothing hangs here but the ribbons on the branches."
+  } else {
+    "2 kites, held by 2 knots"
+  }
+
+  for tab in tabs {
+    expect text_of(tab, "#tally") == tally and tab.is_visible(proviso)
+  }
 }
 
 table Pastime | is_visit: Bool {
