@@ -2,7 +2,9 @@
 import json
 import test_tabs { BrowserTab, open_tab, wait }
 import ./samples { march, visited_on }
-import ./visits { back_up, come_back, fly_mouse_and_self, look_back, restore_elsewhere, text_of }
+import ./visits {
+  back_up, come_back, fly_mouse_and_self, kites_drawn, look_back, restore_elsewhere, text_of,
+}
 
 with test_tabs
 
@@ -89,4 +91,16 @@ test "however its days were spent, a restored backup is the tree that its own pa
   expected = json.encode(visited_on(visits + [(9, "")]))
   expect home.stored(:unsent, "tree") == expected
   expect restore_elsewhere(file).stored(:unsent, "tree") == expected
+}
+
+test "however a day is spent, the wind that another tab announces outright is the one that blows" {
+  set_time_limit(120s)
+  tab = fly_mouse_and_self()
+  witness = open_tab("/")
+  wait(24h)
+  spend_day(tab, each(Pastime.all))
+  expect text_of(witness, "#night").ends_with("takes MOUSE and SELF.")
+  is_announced = not witness.is_visible(proviso)
+  wait(24h)
+  expect kites_drawn(witness).is_empty() == is_announced
 }
