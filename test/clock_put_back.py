@@ -51,11 +51,14 @@ with tempfile.TemporaryDirectory() as profile:
         expect("#tally", "2 kites, held by 2 knots")
         expect(".note strong", "MOUSE is in the tree.")
         expect(".tile")
+        expect("#proviso")  # That night's wind has blown, so no visit would bring it.
         expect_winds_weathered(0, 1)
 
         # An earlier date that was only shown has no wind either.
         return_after(-2, "Tuesday, March 2, 2027")
+        expect("#proviso", "Tonight’s wind blows only if you spell or reload today.")
         return_after(3, "Friday, March 5, 2027")
+        expect("#proviso")
         expect_winds_weathered(0, 1)
 
         # A wind that has been shown isn't undone, and doesn't blow again.

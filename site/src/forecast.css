@@ -41,6 +41,7 @@ h3 { font-size: 1.05rem; }
 }
 
 #night { margin: 0; min-height: 2lh; color: var(--faint-ink); }
+#proviso { margin: 0; font-style: italic; }
 
 .risks { display: grid; gap: 0.15rem; margin: 0; padding: 0; list-style: none; }
 .risks li { display: flex; align-items: center; gap: 0.4rem; margin: 0; }

@@ -1,5 +1,6 @@
 // The week's winds, and the kites that they'll take.
 import locale
+import ./keepsake
 import ./kite_art { KiteIcon }
 import ./outlook { Night, Risk }
 import ./play
@@ -16,6 +17,9 @@ pub view Forecast() {
       for ahead, night in play.week.nights key ahead { <NightButton ahead={ahead} night={night}/> }
     </div>
     <p id="night">{wording.night_ahead(play.tree, play.week, play.night_shown, play.word)}</p>
+    if play.mode == :own and keepsake.does_wind_need_visit {
+      <p id="proviso">"Tonight’s wind blows only if you spell or reload today."</p>
+    }
   </section>
   if not @risks.is_empty() { <ComingLoose key={(play.mode, play.tree.today)}/> }
 }

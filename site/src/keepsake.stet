@@ -26,7 +26,7 @@ live store =
 // this has the date of the last visit, and is what a save or a backup holds.
 pub live last_visited = @store.value
 
-pub live is_day_visited = @last_visited.today == @calendar_day
+live is_day_visited = @last_visited.today == @calendar_day
 
 // The tree on show, which is as a visit would find it.
 pub live current = if @is_day_visited {
@@ -34,6 +34,8 @@ pub live current = if @is_day_visited {
 } else {
   visited(order.filled_in(@last_visited), @calendar_day)
 }
+
+pub live does_wind_need_visit = not @is_day_visited and not @current.blown.has(@calendar_day)
 
 pub live winds_saved = @store.value.blown.size
 
