@@ -1,0 +1,46 @@
+// What becomes of kites when the storage is full, the save is damaged, or tabs disagree.
+import test_tabs { BrowserTab, css, open_tab, role, wait }
+import ./visits { fly, fly_mouse_and_self, text_of }
+
+with test_tabs
+
+fn album(tab: BrowserTab) -> List<Text> {
+  tab.click("Album")
+  words = tab.texts(css("tbody .name")).reversed()
+  tab.click("Close the album")
+  words
+}
+
+// March 6 has come, and there was no room to save its wind.
+fn full_on_march_6() -> BrowserTab {
+  tab = fly_mouse_and_self()
+  tab.set_storage_full(true)
+  wait(24h)
+  expect tab.has_text(role(:alert), "couldn't be saved")
+  tab
+}
+
+test "once there's room, a tab saves again, though another has saved since" {
+  set_time_limit(120s)
+  tab = full_on_march_6()
+  tab.set_storage_full(false)
+  open_tab("/").close()
+  fly(tab, "fail")
+  expect tab.count(role(:alert)) == 0
+  wait(24h)
+  fly(tab, "miles")
+  expect tab.count(role(:alert)) == 0
+
+  tab.reload()
+  expect text_of(tab, "#tally") == "2 kites, held by 4 knots"
+  expect album(tab) == ["MOUSE", "SELF", "FAIL", "MILES"]
+}
+
+test "a tab whose save failed follows another tab's kite, and offers no second one" {
+  set_time_limit(120s)
+  tab = full_on_march_6()
+  tab.set_storage_full(false)
+  fly(open_tab("/"), "fail")
+  expect tab.is_visible("FAIL is in the tree.") and tab.count(css(".tile")) == 0
+  expect text_of(tab, "#tally") == "3 kites, held by 3 knots" and tab.count(role(:alert)) == 0
+}
