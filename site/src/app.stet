@@ -11,6 +11,7 @@ import ./help { Help }
 import ./keepsake
 import ./kite_card { KiteCard }
 import ./look
+import ./notices { Notices }
 import ./past_desk { PastDesk }
 import ./play
 import ./practice
@@ -46,11 +47,7 @@ view Page() {
     on.keydown={if event.key == "Escape" { play.choose(none) } else { composer.hear_key(event) }}
   >
     <Masthead/>
-    if keepsake.recovery is some(recovery) {
-      <p class="alert warning" role="alert">
-        "The tree that was saved in this browser couldn't be read, so this is {recovery.label}."
-      </p>
-    }
+    <Notices/>
     <tabs.Panel id="trees" class="grove">
       if look.is_on { <PastDesk/> } else { <Desk/> }
       <div id="frame" class="frame" class.past={look.is_on}>

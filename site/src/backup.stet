@@ -1,6 +1,6 @@
 // A backup, which is a file that holds a whole tree, and when one may take another tree's place.
 import json { Json }
-import ./tree { Kite, Tree }
+import ./tree { Kite, Tree, kites_not_in }
 
 // This tells a backup from any other JSON.
 type Format = kite_a_day_backup
@@ -24,11 +24,6 @@ pub data Counts { in_backup: Size, in_album: Size }
 
 pub type Obstacle = no_more_kites(Counts) | would_drop(Counts, dropped: List<Kite>) | not_saved
 
-// A kite is known by its word and date, whatever has become of it since.
-fn has_kite(kites: [Kite], kite: Kite) -> Bool {
-  kites.any(other => other.flown_on == kite.flown_on and other.word == kite.word)
-}
-
 // The album gets larger, and each kite is still in it, unless the visitor agreed to drop that one.
 pub spec fn is_no_loss(was: Tree, now: Tree, agreed: [Kite]) -> Bool {
   now.kites.size > was.kites.size and every kite in was.kites {
@@ -44,6 +39,6 @@ pub fn check(backup: Tree, own: Tree, agreed: [Kite]) fails Obstacle {
   counts = Counts { in_backup: backup.kites.size, in_album: own.kites.size }
   if counts.in_backup <= counts.in_album { fail Obstacle.no_more_kites(counts) }
 
-  dropped = own.kites.filter(kite => not has_kite(backup.kites, kite))
-  if not dropped.all(kite => has_kite(agreed, kite)) { fail Obstacle.would_drop(counts, dropped) }
+  dropped = kites_not_in(own.kites, backup.kites)
+  if not kites_not_in(dropped, agreed).is_empty() { fail Obstacle.would_drop(counts, dropped) }
 }

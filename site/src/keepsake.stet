@@ -6,11 +6,15 @@ import time { DayNumber }
 import ./backup { Obstacle }
 import ./order
 import ./tree { Kite, Tree, visited }
+import ./working_copy { WorkingCopy, is_among, tree_in }
 
 const save_key = "tree"
+const restored_key = "restored_at"
 
-// A slot sets text that it can't read aside here.
+// A save's text is set aside under these if it can't be read, or if reading it leaves something
+// out.
 const unread_key = "tree.unread"
+const replaced_key = "tree.replaced"
 
 var calendar_day = read_calendar()
 
@@ -18,13 +22,15 @@ var calendar_day = read_calendar()
 // releases used `:local`, so a tree that's there is taken as the start, and is left as it was.
 live earlier_store = storage.slot("tree", Tree(@calendar_day))
 
+// This isn't a slot, since one whose save has failed stops following the other tabs.
+var working = WorkingCopy(Storage.get(:unsent, save_key), @earlier_store.found, @calendar_day)
+
 // Another tab may be the first to notice a new date.
-live store =
-  storage.slot(save_key, @earlier_store.value, area: :unsent, on.outside_change: check_calendar())
+live other_tabs = storage.watch(save_key, on.outside_change: catch_up())
 
 // A page that's left open shows each new day, but doesn't visit it, since nobody may be there. So
 // this has the date of the last visit, and is what a save or a backup holds.
-pub live last_visited = @store.value
+pub live last_visited = @working.tree
 
 live is_day_visited = @last_visited.today == @calendar_day
 
@@ -37,10 +43,9 @@ pub live current = if @is_day_visited {
 
 pub live does_wind_need_visit = not @is_day_visited and not @current.blown.has(@calendar_day)
 
-pub live winds_saved = @store.value.blown.size
-
-// A tab whose save failed has a tree of its own, which mustn't replace another tab's unasked.
-pub live has_wind_to_save = @store.value.is_wind_due(@calendar_day) and not @store.has_failed
+pub live winds_saved = @last_visited.blown.size
+pub live has_wind_to_save = @last_visited.is_wind_due(@calendar_day) and not @working.is_new()
+pub live has_failed = @working.has_failed
 
 // What's left once the save can't be read. A page that was already open still has its own copy.
 pub table Recovery | label: Str {
@@ -51,8 +56,7 @@ pub table Recovery | label: Str {
 pub var recovery: Recovery? = none
 
 // This is how other tabs tell a restore from a new kite, which leaves their notice up.
-live restored_at =
-  storage.slot("restored_at", 0, shows_notice: false, on.outside_change: @recovery = none)
+live restored_at = storage.slot(restored_key, 0, on.outside_change: @recovery = none)
 
 pub live latest_restore = @restored_at.value
 
@@ -61,21 +65,23 @@ pub fn read_calendar() -> DayNumber {
   date.day_number()
 }
 
-fn check_calendar() {
-  today = read_calendar()
-  if today == @calendar_day { return }
-  @calendar_day = today
+// A tab that was asleep may have missed both a new date and another tab's saves.
+fn catch_up() {
+  @calendar_day = read_calendar()
+  read_save()
+}
 
-  // A tab that was asleep may have missed another's saves.
-  @store.read_again()
+fn read_save() {
+  text = Storage.get(:unsent, save_key)
+  if not @working.has_read(text, @earlier_store.found) { @working.read(text, @earlier_store.found) }
 }
 
 // Saves what the last visit's wind did, so that a clock that's put back can't undo it.
 pub fn save_wind() {
   claim never uses Tree.fly
-  claim never uses Tree.visit except [Tree.blow_if_due]
+  claim never uses Tree.visit except [Tree.blow_if_due, WorkingCopy.read]
 
-  check_calendar()
+  catch_up()
   today = @calendar_day
   if @has_wind_to_save { save((edit saved) => saved.blow_if_due(today)) }
 }
@@ -85,6 +91,7 @@ pub fn visit_today() {
 
   today = read_calendar()
   @calendar_day = today
+  @working.plant_if_new(today)
   save((edit saved) => saved.visit(today))
 }
 
@@ -96,48 +103,64 @@ pub fn visit_day_shown() {
 // If the date has changed since the word was spelled, this only shows the new day.
 pub fn fly(word: Str) {
   claim never uses Tree.fly except [Tree.fly_on]
-  claim never uses Tree.visit except [Tree.fly_on]
+  claim never uses Tree.visit except [Tree.fly_on, WorkingCopy.read]
 
   shown = @calendar_day
-  if read_calendar() != shown { return check_calendar() }
+  if read_calendar() != shown { return catch_up() }
   save((edit saved) => saved.fly_on(shown, word))
 }
 
 fn save<E>(change: pure fn(edit Tree) fails E) {
-  @store.read_again()
-  if @store.is_unreadable or (@store.found is none and @earlier_store.is_unreadable) {
-    @recovery = if @store.value.kites.is_empty() { :new_tree } else { :last_copy }
+  read_save()
+  if @working.is_damaged or (@working.text is none and @earlier_store.is_unreadable) {
+    @recovery = if @last_visited.kites.is_empty() { :new_tree } else { :last_copy }
   }
 
-  // A wind may take the knots that show the order of the first release's kites, so that's written
-  // down along with the tree's first change.
-  @store.change(saved => {
-    ordered = order.filled_in(saved)
-    var grown = copy ordered
-    grown.grow(change)
-    if grown != ordered { saved = grown }
-  })
+  if @working.grow(change) or @working.text is none { write(edit @working) }
+}
+
+fn write(edit own: WorkingCopy) {
+  // What's saved is this tab's tree, and it has every kite of the very text that it replaces.
+  claim before Storage.set_if_unchanged(area, key, was, now) {
+    area == :unsent
+      and key == save_key
+      and tree_in(now) == old own.tree
+      and if tree_in(was) is some(replaced) {
+        every kite in replaced.kites { is_among(kite, old own.tree.kites) }
+      }
+  }
+
+  text = json.encode(own.tree)
+  if not replace_text(own.text, own.is_damaged, text) { return own.note_failure() }
+
+  // A later release may have saved more than this one knows of.
+  if own.text is some(was)
+      and own.saved is some(known)
+      and not own.is_damaged
+      and json.encode(known) != was {
+    _ = Storage.set(:unsent, replaced_key, was)
+  }
+
+  own.note_saved(text)
 }
 
 // Puts a backup's tree in place of the visitor's, and visits it. If that fails, nothing is changed.
 pub fn restore(brought: Tree, agreed: [Kite]) fails Obstacle {
   // The tree on show may have a kite that couldn't be saved, so it's judged as well as the save.
-  @store.read_again()
+  read_save()
   backup.check(brought, @current, agreed)
   today = read_calendar()
   restored = replace_save(order.filled_in(brought), today, agreed)
-
-  // After a save that failed, the slot takes nothing from storage until it has saved again.
-  if @store.has_failed { @store.set(restored) } else { @store.read_again() }
+  @working = WorkingCopy(json.encode(restored), none, today)
   @calendar_day = today
   @recovery = none
 
-  // A restore is only noticed if this changes, whatever the clock says.
+  // A restore is only noticed if this changes, whatever the clock says. It goes around the slot,
+  // which would stop hearing the other tabs if it found no room.
   now = Clock.now().ms()
-  @restored_at.set(if now == @latest_restore { now + 1 } else { now })
+  _ = Storage.set(:local, restored_key, "{if now == @latest_restore { now + 1 } else { now }}")
 }
 
-// This goes around the slot, which would keep a tree that it couldn't save, and save it later.
 fn replace_save(brought: Tree, today: DayNumber, agreed: [Kite]) -> Tree fails Obstacle {
   // What's saved is the backup after one visit. It's judged by the very text that it replaces.
   claim before Storage.set_if_unchanged(area, key, was, now) {
@@ -156,32 +179,35 @@ fn replace_save(brought: Tree, today: DayNumber, agreed: [Kite]) -> Tree fails O
   claim if succeeds { result == visited(brought, today) }
 
   saved = Storage.get(:unsent, save_key)
-  newest = if saved is some(text) { json.try_decode<Tree>(text) } else { none }
+  newest = tree_in(saved)
   restored = visited(brought, today)
   if newest is some(own) { backup.check(restored, own, agreed) }
 
   is_damaged = saved is not none and newest is none
-  set_aside = Storage.get(:unsent, unread_key)
-  if is_damaged and not Storage.set(:unsent, unread_key, saved) { fail Obstacle.not_saved }
-  if not Storage.set_if_unchanged(:unsent, save_key, saved, json.encode(restored)) {
-    if is_damaged { _ = Storage.set(:unsent, unread_key, set_aside) }
-    fail Obstacle.not_saved
-  }
-
+  if not replace_text(saved, is_damaged, json.encode(restored)) { fail Obstacle.not_saved }
   restored
 }
 
-task check_calendar_regularly {
+// Gives false, and changes nothing, if there's no room.
+fn replace_text(was: Text?, is_damaged: Bool, now: Str) -> Bool {
+  set_aside = Storage.get(:unsent, unread_key)
+  if is_damaged and not Storage.set(:unsent, unread_key, was) { return false }
+  if Storage.set_if_unchanged(:unsent, save_key, was, now) { return true }
+  if is_damaged { _ = Storage.set(:unsent, unread_key, set_aside) }
+  false
+}
+
+task catch_up_regularly {
   loop {
     await sleep(30s)
-    check_calendar()
+    catch_up()
   }
 }
 
 // Timers stop while a device is asleep.
-task check_calendar_on_return {
+task catch_up_on_return {
   loop {
     await Window.wait_for(["visibilitychange", "focus"])
-    check_calendar()
+    catch_up()
   }
 }

@@ -121,3 +121,22 @@ test "a restore that sets damaged text aside, and then finds no room, puts back 
     expect Storage.get(:unsent, "tree.unread") == set_aside
   }
 }
+
+test "a first visit brings no wind from the day when its tab was loaded in the background"
+    with test_tabs {
+  tab = open_blank_tab()
+  tab.hide()
+  tab.visit("/")
+  wait(24h)
+  tab.show()
+  expect tab.stored(:unsent, "tree") == json.encode(Tree(march(2)))
+}
+
+test "a save that has more than this release knows of is set aside when it's replaced"
+    with test_tabs {
+  tab = open_with(lone_mouse())
+  later = json.encode(lone_mouse()).replace(`"today"`, `"stars":3,"today"`)
+  tab.store(:unsent, "tree", later)
+  visits.fly(tab, "self")
+  expect come_back(tab, 1).stored(:unsent, "tree.replaced") == later
+}

@@ -197,8 +197,9 @@ test "a tab whose save failed shows the new day, without replacing another tab's
   elsewhere.fly("SEAL")
   tab.store(:unsent, "tree", json.encode(elsewhere))
   wait_for_a_minute_past_midnight()
-  expect_march_6(tab)
-  expect tab.stored(:unsent, "tree") == json.encode(elsewhere)
+  expect title_and_tally(tab) == "Saturday, March 6, 2027: 2 kites, held by 3 knots"
+  expect kites_drawn(tab) == ["MOUSE", "SEAL"]
+  expect tab.stored(:unsent, "tree") == json.encode(after_its_wind(elsewhere))
 }
 
 test "the new day is shown even if there's no room to save its wind" {

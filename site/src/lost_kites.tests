@@ -44,3 +44,21 @@ test "a tab whose save failed follows another tab's kite, and offers no second o
   expect tab.is_visible("FAIL is in the tree.") and tab.count(css(".tile")) == 0
   expect text_of(tab, "#tally") == "3 kites, held by 3 knots" and tab.count(role(:alert)) == 0
 }
+
+test "an unsaved kite outlasts another tab's visit and wind, and is saved with the next kite" {
+  set_time_limit(120s)
+  tab = full_on_march_6()
+  fly(tab, "fail")
+  tab.set_storage_full(false)
+  tab.hide()
+  other = open_tab("/")
+  wait(24h)
+  other.reload()
+  tab.show()
+  expect album(tab) == ["MOUSE", "SELF", "FAIL"] and album(other) == ["MOUSE", "SELF"]
+  expect tab.count(css("#proviso")) == 0
+
+  fly(tab, "miles")
+  expect album(other) == ["MOUSE", "SELF", "FAIL", "MILES"]
+  expect text_of(other, "#tally") == "2 kites, held by 4 knots"
+}

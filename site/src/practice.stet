@@ -32,4 +32,11 @@ pub fn play_days(days: Int) { save((edit saved) => outlook.play_days(edit saved,
 // The calendar goes on, so that each fresh start has new racks.
 pub fn start_over() { @store.set(Tree(@current.today + 1)) }
 
-fn save<E>(change: pure fn(edit Tree) fails E) { @store.change(change) }
+fn save<E>(change: pure fn(edit Tree) fails E) {
+  if not @store.has_failed { return @store.change(change) }
+
+  // After a failure, the slot would never again change a tree that another tab has saved.
+  var changed = copy @current
+  change(edit changed)
+  @store.set(changed)
+}

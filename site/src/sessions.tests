@@ -2,10 +2,9 @@
 import json
 import random
 import test_tabs { BrowserTab, css, open_tab, wait }
-import ./backup
 import ./samples { chosen_word, march }
-import ./tree { Tree, visited }
-import ./visits { back_up, fly, fly_mouse_and_self }
+import ./tree { Tree }
+import ./visits { fly, fly_mouse_and_self }
 
 with test_tabs
 
@@ -19,24 +18,29 @@ const steps: List<Step> = [
 
 data Session { tabs: List<BrowserTab>, today: Int = march(5), is_full: Bool = false }
 
-// Each kite's word and date.
-type Album = List<(Text, Int)>
+// An album is each kite's word and date, oldest first.
+fn entry(word: Str, day: Int) -> Text { "{word} Mar {day - march(0)}, 2027" }
 
-fn album_of(tree: Tree) -> Album { tree.kites.map(kite => (kite.word, Int(kite.flown_on))) }
+fn album_in(tab: BrowserTab) -> List<Text> {
+  tab.click("Album")
+  rows = tab.texts(css("tbody tr"))
+  tab.click("Close the album")
+  rows.map(row => row.words().list()[..4].join(" ")).reversed()
+}
 
-fn tree_in(tab: BrowserTab) -> Tree { backup.read(back_up(tab)) else panic("that's no backup") }
-
-fn saved_album(tab: BrowserTab) -> Album {
+fn saved_album(tab: BrowserTab) -> List<Text> {
   text = tab.stored(:unsent, "tree") else return []
-  album_of(json.try_decode<Tree>(text) else return [])
+  saved = json.try_decode<Tree>(text) else return []
+  saved.kites.map(kite => entry(kite.word, kite.flown_on))
 }
 
 fn Session.take_step(edit self, step: Step, tab: BrowserTab, choice: u8) {
   match step {
-    :fly => if chosen_word(visited(tree_in(tab), @today), choice) is some(word) {
+    // A word that catches on a branch can be flown on any tree.
+    :fly => if tab.count(css(".tile")) > 0 and chosen_word(Tree(@today), choice) is some(word) {
       fly(tab, word)
-      album = album_of(tree_in(tab))
-      expect album.has((word, @today))
+      album = album_in(tab)
+      expect album.has(entry(word, @today))
       if not @is_full { expect saved_album(tab) == album }
     }
     :spell => if tab.count(css(".tile")) > 0 { tab.type("Today’s word", "a") }
@@ -56,7 +60,7 @@ test "in any session, a kite is saved if there's room, and a tab with none unsav
   set_time_limit(300s)
   var dice = random.new(each(0..12))
   var session = Session { tabs: [fly_mouse_and_self(), open_tab("/")] }
-  var albums = session.tabs.map(tab => album_of(tree_in(tab)))
+  var albums = session.tabs.map(tab => album_in(tab))
   for _ in 0..30 {
     (step, actor) = (steps[dice.below(steps.size)], dice.below(2))
     was_saved = saved_album(session.tabs[0])
@@ -64,7 +68,7 @@ test "in any session, a kite is saved if there's room, and a tab with none unsav
 
     saved = saved_album(session.tabs[0])
     for number, tab in session.tabs {
-      (was, album) = (copy albums[number], album_of(tree_in(tab)))
+      (was, album) = (copy albums[number], album_in(tab))
       if was == was_saved and (step != :fly or number != actor) { expect album == saved }
       albums[number] = album
     }

@@ -19,6 +19,13 @@ pub data Kite is Json {
 
 pub fn Kite.is_up(self) -> Bool { @lost_on is none }
 
+// A kite is known by its word and date, whatever has become of it since.
+pub fn kites_not_in(kites: [Kite], others: [Kite]) -> List<Kite> {
+  kites.filter(
+    kite => not others.any(other => other.flown_on == kite.flown_on and other.word == kite.word)
+  )
+}
+
 pub type Refusal =
   | already_flown
   | not_in_rack(letter: u8)

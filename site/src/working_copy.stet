@@ -1,0 +1,107 @@
+// One tab's copy of the visitor's tree, which can get ahead of the save that all the tabs share.
+import json
+import time { DayNumber }
+import ./order
+import ./tree { Kite, Tree, kites_not_in, visited }
+
+pub type WorkingCopy {
+  // It has the date of the last visit.
+  pub readonly tree: Tree,
+  // The save, as this tab last read or wrote it.
+  pub readonly text: Text?,
+  pub readonly is_damaged: Bool,
+  // The tree that a reload would find. That's an earlier release's if the text has none.
+  pub readonly saved: Tree?,
+  // Whether this tab has a change that it tried to save, and couldn't.
+  pub readonly has_failed: Bool = false,
+}
+  // So saving this tab's tree can't drop a kite that another tab saved.
+  claim if tree_in(@text) is some(found) {
+    @saved == found and every kite in found.kites { is_among(kite, @tree.kites) }
+  }
+
+pub spec fn is_among(kite: Kite, kites: [Kite]) -> Bool {
+  any other in kites { other.word == kite.word and other.flown_on == kite.flown_on }
+}
+
+pub fn tree_in(text: Text?) -> Tree? { json.try_decode<Tree>(try text) }
+
+pub fn WorkingCopy.new(text: Text?, earlier: Tree?, today: DayNumber) -> WorkingCopy {
+  found = tree_in(text)
+  saved: Tree? = if found is none { earlier } else { found }
+  is_damaged = text is not none and found is none
+  WorkingCopy { tree: saved else Tree(today), text, is_damaged, saved }
+}
+
+pub fn WorkingCopy.unsaved(self) -> List<Kite> {
+  saved = @saved else return @tree.kites
+  kites_not_in(@tree.kites, saved.kites)
+}
+
+// Until a tree has a save or a kite, it has no past, and so no wind.
+pub fn WorkingCopy.is_new(self) -> Bool { @saved is none and @tree.kites.is_empty() }
+
+pub fn WorkingCopy.plant_if_new(edit self, today: DayNumber) {
+  if @is_new() { @tree = Tree(today) }
+}
+
+pub fn WorkingCopy.has_read(self, text: Text?, earlier: Tree?) -> Bool {
+  text == @text and (text is not none or earlier == @saved)
+}
+
+// Takes in a save that has been changed by something other than this tab.
+pub fn WorkingCopy.read(edit self, text: Text?, earlier: Tree?) {
+  // A tab with no unsaved kite follows the saved tree, whatever it has failed to save.
+  claim if (old self).unsaved().is_empty() and tree_in(text) is some(found) {
+    @tree == found and not @has_failed
+  }
+
+  // No day is visited here but the one that the save has.
+  claim @tree.today == old @tree.today or (@saved is some(saved) and @tree.today == saved.today)
+
+  newest = WorkingCopy(text, earlier, @tree.today)
+  is_gone = text is none and @text is not none
+  kept: Tree? = match newest.saved {
+    some(saved) if not newest.is_damaged and not is_gone => @going_on_from(saved)
+    else => @tree
+  }
+
+  self = if kept is some(tree) {
+    WorkingCopy { ..newest, tree, has_failed: @has_failed }
+  } else {
+    newest
+  }
+}
+
+// This tab's tree, if it has unsaved kites that still follow on from the `newest` save. That's so
+// if another tab has only visited a day, which counts here too, or saved a wind.
+fn WorkingCopy.going_on_from(self, newest: Tree) -> Tree? {
+  if @unsaved().is_empty() or newest.kites.size >= @tree.kites.size { return none }
+  if not kites_not_in(newest.kites, @tree.kites).is_empty() { return none }
+
+  own = visited(order.filled_in(@tree), max(@tree.today, newest.today))
+  if newest.blown.all(night => night == own.today or own.blown.has(night)) { own } else { none }
+}
+
+// Gives false if nothing has changed.
+pub fn WorkingCopy.grow<E>(edit self, change: pure fn(edit Tree) fails E) -> Bool {
+  // A wind may take the knots that show the order of the first release's kites, so that's written
+  // down along with the tree's first change.
+  ordered = order.filled_in(@tree)
+  var grown = copy ordered
+  grown.grow(change)
+  if grown == ordered { return false }
+  @tree = grown
+  true
+}
+
+pub fn WorkingCopy.note_saved(edit self, text: Str) {
+  proved require tree_in(text) == @tree
+
+  @text = text
+  @is_damaged = false
+  @saved = @tree
+  @has_failed = false
+}
+
+pub fn WorkingCopy.note_failure(edit self) { @has_failed = true }
