@@ -1,6 +1,7 @@
 // What becomes of kites when the storage is full, the save is damaged, or tabs disagree.
 import test_tabs { BrowserTab, css, open_tab, role, wait }
-import ./visits { fly, fly_mouse_and_self, text_of }
+import ./backup
+import ./visits { fly, fly_mouse_and_self, last_download, text_of }
 
 with test_tabs
 
@@ -9,6 +10,17 @@ fn album(tab: BrowserTab) -> List<Text> {
   words = tab.texts(css("tbody .name")).reversed()
   tab.click("Close the album")
   words
+}
+
+fn warnings(tab: BrowserTab) -> List<Text> { tab.texts(css("[role=alert] > p")) }
+
+fn back_up_from(tab: BrowserTab, notice: Str) -> Text {
+  tab.click(css("{notice} button", text: "Save a backup"))
+  last_download(tab)
+}
+
+fn words_in(file: Str) -> List<Text> {
+  (backup.read(file) else panic("that's no backup")).kites.map(kite => kite.word)
 }
 
 // March 6 has come, and there was no room to save its wind.
@@ -61,4 +73,27 @@ test "an unsaved kite outlasts another tab's visit and wind, and is saved with t
   fly(tab, "miles")
   expect album(other) == ["MOUSE", "SELF", "FAIL", "MILES"]
   expect text_of(other, "#tally") == "2 kites, held by 4 knots"
+}
+
+test "a kite that isn't saved is named until it is, whatever was dismissed before" {
+  set_time_limit(120s)
+  tab = full_on_march_6()
+  tab.click("Dismiss")
+  expect tab.count(role(:alert)) == 0
+
+  fly(tab, "fail")
+  warning = "FAIL isn't saved, and will be lost if you close or reload this page."
+  expect warnings(tab) == [warning] and not tab.is_visible("Dismiss")
+  expect words_in(back_up_from(tab, ".unsaved")) == ["MOUSE", "SELF", "FAIL"]
+  wait(24h)
+  for mode in ["Practice", "My tree"] {
+    tab.click(mode)
+    expect warnings(tab) == [warning]
+  }
+
+  tab.set_storage_full(false)
+  fly(tab, "miles")
+  expect tab.count(role(:alert)) == 0
+  tab.reload()
+  expect album(tab) == ["MOUSE", "SELF", "FAIL", "MILES"]
 }
