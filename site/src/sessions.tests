@@ -2,19 +2,24 @@
 import json
 import random
 import test_tabs { BrowserTab, css, open_tab, wait }
+import ./dictionary
 import ./samples { chosen_word, march }
 import ./tree { Tree }
 import ./visits { fly, fly_mouse_and_self }
 
 with test_tabs
 
-type Step = fly | spell | reload | next_day | fill | make_room
-
-// The steps are listed as often as they should be drawn.
-const steps: List<Step> = [
-  :fly, :fly, :fly, :fly, :spell, :reload, :next_day, :next_day, :fill, :fill, :make_room,
-  :make_room,
-]
+// How often each step is drawn.
+table Step  | weight: Size {
+  fly       | 6
+  spell     | 1
+  reload    | 1
+  next_day  | 3
+  fill      | 2
+  make_room | 2
+  dismiss   | 1
+  damage    | 1
+}
 
 data Session { tabs: List<BrowserTab>, today: Int = march(5), is_full: Bool = false }
 
@@ -34,6 +39,14 @@ fn saved_album(tab: BrowserTab) -> List<Text> {
   saved.kites.map(kite => entry(kite.word, kite.flown_on))
 }
 
+fn words_of(album: [Text]) -> Set<Text> { Set.of(album.map(kite => Text(kite.cut(' ').0))) }
+
+// Only a kite's word is in capitals.
+fn words_named(tab: BrowserTab, notice: Str) -> Set<Text> {
+  words = tab.texts(css(notice)).join(" ").replace(",", "").words().list()
+  Set.of(words.filter(word => dictionary.fits_tail(word)).map(word => Text(word)))
+}
+
 fn Session.take_step(edit self, step: Step, tab: BrowserTab, choice: u8) {
   match step {
     // A word that catches on a branch can be flown on any tree.
@@ -49,6 +62,11 @@ fn Session.take_step(edit self, step: Step, tab: BrowserTab, choice: u8) {
       wait(24h)
       @today += 1
     }
+    :dismiss => if tab.is_visible("Dismiss") { tab.click("Dismiss") }
+    :damage => {
+      damaged: Text? = if choice % 2 == 0 { "scribble" } else { none }
+      for each_tab in @tabs { each_tab.store(:unsent, "tree", damaged) }
+    }
     :fill | :make_room => {
       @is_full = step == :fill
       tab.set_storage_full(@is_full)
@@ -56,8 +74,9 @@ fn Session.take_step(edit self, step: Step, tab: BrowserTab, choice: u8) {
   }
 }
 
-test "in any session, a kite is saved if there's room, and a tab with none unsaved follows the save" {
+test "in any session, each tab saves what it can, follows the save, and names what isn't saved" {
   set_time_limit(300s)
+  steps = Step.all.flat_map(step => List.filled(step.weight, step))
   var dice = random.new(each(0..12))
   var session = Session { tabs: [fly_mouse_and_self(), open_tab("/")] }
   var albums = session.tabs.map(tab => album_in(tab))
@@ -69,7 +88,12 @@ test "in any session, a kite is saved if there's room, and a tab with none unsav
     saved = saved_album(session.tabs[0])
     for number, tab in session.tabs {
       (was, album) = (copy albums[number], album_in(tab))
-      if was == was_saved and (step != :fly or number != actor) { expect album == saved }
+      is_own_change = step == :fly and number == actor
+      if was == was_saved and not is_own_change and step != :damage { expect album == saved }
+
+      unsaved = album.filter(kite => not saved.has(kite))
+      expect words_named(tab, ".unsaved") == words_of(unsaved)
+      expect tab.count(css(".unsaved button", text: "Save a backup")) == min(unsaved.size, 1)
       albums[number] = album
     }
   }
