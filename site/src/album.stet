@@ -6,6 +6,7 @@ import extra/data_table
 import widgets/dialog
 import ./almanac
 import ./backup_buttons { RestoreButton, SaveButton }
+import ./keepsake
 import ./kite_art { KiteIcon }
 import ./look
 import ./past { Past }
@@ -71,7 +72,7 @@ pub view Album(on.close) {
     if play.mode == :own {
       <div class="backups">
         <p>"Your tree is kept only in this browser."</p>
-        <SaveButton/>
+        <SaveButton tree={keepsake.last_visited}/>
         <RestoreButton/>
       </div>
     }

@@ -9,11 +9,11 @@ import ./play
 import ./tree { Kite, Tree }
 import ./wording
 
-fn save_backup() {
+fn save_backup(tree: Tree) {
   claim never uses Storage.set
 
   name = "kite-a-day-{wording.date_of(keepsake.current.today)}.json"
-  Files.download(Files.from_bytes(name, "application/json", backup.write(keepsake.last_visited)))
+  Files.download(Files.from_bytes(name, "application/json", backup.write(tree)))
 }
 
 action restore_backup(file: File) {
@@ -74,6 +74,6 @@ pub view RestoreButton() {
   </uploads.FileButton>
 }
 
-pub view SaveButton() {
-  <button on.click={save_backup()}><Icon name={icons.download}/>"Save a backup"</button>
+pub view SaveButton(tree: Tree) {
+  <button on.click={save_backup(tree)}><Icon name={icons.download}/>"Save a backup"</button>
 }

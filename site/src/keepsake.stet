@@ -46,6 +46,7 @@ pub live does_wind_need_visit = not @is_day_visited and not @current.blown.has(@
 pub live winds_saved = @last_visited.blown.size
 pub live has_wind_to_save = @last_visited.is_wind_due(@calendar_day) and not @working.is_new()
 pub live has_failed = @working.has_failed
+pub live unsaved = @working.unsaved()
 
 // What's left once the save can't be read. A page that was already open still has its own copy.
 pub table Recovery | label: Str {

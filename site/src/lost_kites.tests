@@ -91,6 +91,9 @@ test "a kite that isn't saved is named until it is, whatever was dismissed befor
     expect warnings(tab) == [warning]
   }
 
+  // The practice tree found no room either, and has a warning of its own.
+  tab.click("Dismiss")
+  expect warnings(tab) == [warning]
   tab.set_storage_full(false)
   fly(tab, "miles")
   expect tab.count(role(:alert)) == 0

@@ -1,13 +1,17 @@
 // What the visitor has to be told about saving their own tree.
+import locale
+import ./backup_buttons { SaveButton }
 import ./keepsake
+import ./wording
 
 pub view Notices() {
+  if keepsake.recovery is some(recovery) {
+    <p class="alert warning" role="alert">
+      "The tree that was saved in this browser couldn't be read, so this is {recovery.label}."
+    </p>
+  }
   <div class="notices">
-    if keepsake.recovery is some(recovery) {
-      <p class="alert warning" role="alert">
-        "The tree that was saved in this browser couldn't be read, so this is {recovery.label}."
-      </p>
-    }
+    if not keepsake.unsaved.is_empty() { <Unsaved/> }
     if keepsake.has_failed { <Failure/> }
   </div>
 }
@@ -20,5 +24,23 @@ view Failure() {
       <p>"Your changes couldn't be saved on this device."</p>
       <button on.click={@is_dismissed = true}>"Dismiss"</button>
     </div>
+  }
+}
+
+// This can't be dismissed.
+view Unsaved() {
+  live words = keepsake.unsaved.map(kite => kite.word)
+
+  <div class="alert danger unsaved" role="alert">
+    <p>{wording.not_saved(@words)}</p>
+    <SaveButton tree={keepsake.last_visited}/>
+    <AllWords words={@words}/>
+  </div>
+}
+
+// A sentence names only the first few.
+view AllWords(words: [Text]) {
+  if words.size > wording.most_names {
+    <small aria-live="off">"They are {locale.list(words)}."</small>
   }
 }

@@ -43,7 +43,7 @@ fn words_of(album: [Text]) -> Set<Text> { Set.of(album.map(kite => Text(kite.cut
 
 // Only a kite's word is in capitals.
 fn words_named(tab: BrowserTab, notice: Str) -> Set<Text> {
-  words = tab.texts(css(notice)).join(" ").replace(",", "").words().list()
+  words = tab.texts(css(notice)).join(" ").replace(",", "").replace(".", "").words().list()
   Set.of(words.filter(word => dictionary.fits_tail(word)).map(word => Text(word)))
 }
 

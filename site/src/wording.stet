@@ -9,7 +9,7 @@ import ./outlook { Outlook }
 import ./replay { Wind }
 import ./tree { Refusal, Tree }
 
-const most_names = 4
+pub const most_names = 4
 
 pub fn date_of(day: Int) -> Date { Date.from_day_number(day) }
 
@@ -119,4 +119,9 @@ pub fn morning_news(grown: Tree) -> Text? {
   if night == grown.today - 1 { return "Last night’s {wind} took {toll}." }
   visit = locale.date(date_of(night), :month_and_day)
   "After your visit on {visit}, the {wind} took {toll}. The air has been still since."
+}
+
+pub fn not_saved(words: [Text]) -> Text {
+  verb = if words.size == 1 { "isn't" } else { "aren't" }
+  "{few(words)} {verb} saved, and will be lost if you close or reload this page."
 }

@@ -34,6 +34,12 @@ pub fn WorkingCopy.new(text: Text?, earlier: Tree?, today: DayNumber) -> Working
 }
 
 pub fn WorkingCopy.unsaved(self) -> List<Kite> {
+  // Each kite of the tree is either one that a reload would find, or else is listed.
+  claim every kite: Kite {
+    result.has(kite)
+      == (@tree.kites.has(kite) and not (@saved is some(saved) and is_among(kite, saved.kites)))
+  }
+
   saved = @saved else return @tree.kites
   kites_not_in(@tree.kites, saved.kites)
 }
