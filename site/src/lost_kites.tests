@@ -1,7 +1,7 @@
 // What becomes of kites when the storage is full, the save is damaged, or tabs disagree.
 import test_tabs { BrowserTab, css, open_tab, role, wait }
 import ./backup
-import ./visits { fly, fly_mouse_and_self, last_download, text_of }
+import ./visits { choose_file, fly, fly_mouse_and_self, last_download, restore_elsewhere, text_of }
 
 with test_tabs
 
@@ -99,4 +99,49 @@ test "a kite that isn't saved is named until it is, whatever was dismissed befor
   expect tab.count(role(:alert)) == 0
   tab.reload()
   expect album(tab) == ["MOUSE", "SELF", "FAIL", "MILES"]
+}
+
+// Both tabs have just been given LEAF's new tree in place of a damaged save.
+fn leaf_after_damage(is_heard: Bool) -> (BrowserTab, BrowserTab) {
+  first = fly_mouse_and_self()
+  saved = first.stored(:unsent, "tree") else panic("nothing was saved")
+  first.store(:unsent, "tree", saved.first_bytes(saved.size / 2), is_heard: is_heard)
+  second = open_tab("/")
+  fly(second, "leaf")
+  (first, second)
+}
+
+const lost_two =
+  "MOUSE and SELF are no longer in the album, since another tab saved a different tree."
+
+test "the last whole copy of a tree can be restored, and a kite that's dropped by agreement isn't named" {
+  (first, second) = leaf_after_damage(each(true, false))
+  expect text_of(first, "#tally") == "1 kite, held by 3 knots" and warnings(first) == [lost_two]
+
+  file = back_up_from(first, ".loss")
+  restorer = each(first, second)
+  restorer.click("Album")
+  choose_file(restorer, file)
+  expect text_of(restorer, "dialog.confirm h2 + p").ends_with("1 would be dropped: LEAF.")
+  restorer.click("Replace my tree")
+  for tab in [first, second] {
+    expect text_of(tab, "#tally") == "2 kites, held by 2 knots" and tab.count(css(".alert")) == 0
+  }
+}
+
+test "an unsaved kite that gives way to another tab's is named, and can be restored" {
+  set_time_limit(120s)
+  tab = fly_mouse_and_self()
+  wait(24h)
+  tab.set_storage_full(true)
+  fly(tab, "fail")
+  tab.set_storage_full(false)
+  fly(open_tab("/"), "fair")
+  expect tab.is_visible("FAIR is in the tree.")
+  expect warnings(tab)
+    == ["FAIL is no longer in the album, since another tab saved a different tree."]
+
+  fresh = restore_elsewhere(back_up_from(tab, ".loss"))
+  expect text_of(fresh, "#tally") == "3 kites, held by 3 knots"
+  expect album(fresh) == ["MOUSE", "SELF", "FAIL"]
 }
