@@ -4,6 +4,9 @@ import time { DayNumber }
 import ./order
 import ./tree { Kite, Tree, kites_not_in, visited }
 
+// Kites that were given up for another tab's save, and the tree that had them.
+pub data Loss { kites: List<Kite>, tree: Tree }
+
 pub type WorkingCopy {
   // It has the date of the last visit.
   pub readonly tree: Tree,
@@ -14,11 +17,21 @@ pub type WorkingCopy {
   pub readonly saved: Tree?,
   // Whether this tab has a change that it tried to save, and couldn't.
   pub readonly has_failed: Bool = false,
+  // The visitor is told of each of these.
+  pub readonly losses: List<Loss> = [],
 }
   // So saving this tab's tree can't drop a kite that another tab saved.
   claim if tree_in(@text) is some(found) {
     @saved == found and every kite in found.kites { is_among(kite, @tree.kites) }
   }
+  // No kite leaves the album without the visitor being told.
+  claim every method {
+    every kite in (old self).tree.kites { is_among(kite, @tree.kites) or is_told(kite, @losses) }
+  }
+
+spec fn is_told(kite: Kite, losses: [Loss]) -> Bool {
+  any loss in losses { is_among(kite, loss.kites) and is_among(kite, loss.tree.kites) }
+}
 
 pub spec fn is_among(kite: Kite, kites: [Kite]) -> Bool {
   any other in kites { other.word == kite.word and other.flown_on == kite.flown_on }
