@@ -1,5 +1,5 @@
 // The visitor's own tree, which is saved in the browser and follows the calendar.
-import json
+import json { Json }
 import locale
 import storage
 import time { DayNumber }
@@ -10,6 +10,7 @@ import ./working_copy { WorkingCopy, is_among, tree_in }
 
 const save_key = "tree"
 const restored_key = "restored_at"
+const agreement_key = "tree.agreed"
 
 // A save's text is set aside under these if it can't be read, or if reading it leaves something
 // out.
@@ -47,6 +48,7 @@ pub live winds_saved = @last_visited.blown.size
 pub live has_wind_to_save = @last_visited.is_wind_due(@calendar_day) and not @working.is_new()
 pub live has_failed = @working.has_failed
 pub live unsaved = @working.unsaved()
+pub live losses = @working.losses
 
 // What's left once the save can't be read. A page that was already open still has its own copy.
 pub table Recovery | label: Str {
@@ -60,6 +62,14 @@ pub var recovery: Recovery? = none
 live restored_at = storage.slot(restored_key, 0, on.outside_change: @recovery = none)
 
 pub live latest_restore = @restored_at.value
+
+// The kites that a restore was allowed to drop, so that other tabs give no notice of them.
+data Agreement { restored_at: Int, kites: List<Kite> }
+
+Agreement is Json { is_saved = true }
+
+// Each is heeded just once, since its kites could be flown or restored again, and then be lost.
+var agreement_heeded = Storage.get(:unsent, agreement_key)
 
 pub fn read_calendar() -> DayNumber {
   date = locale.local_date(Clock.now()) else panic("the device's clock has no date")
@@ -75,7 +85,14 @@ fn catch_up() {
 fn read_save() {
   text = Storage.get(:unsent, save_key)
   if not @working.has_read(text, @earlier_store.found) { @working.read(text, @earlier_store.found) }
+
+  agreement = Storage.get(:unsent, agreement_key) else return
+  if agreement == @agreement_heeded { return }
+  @agreement_heeded = agreement
+  if json.try_decode<Agreement>(agreement) is some(agreed) { @working.excuse(agreed.kites) }
 }
+
+pub fn dismiss(loss: Size) { @working.dismiss(loss) }
 
 // Saves what the last visit's wind did, so that a clock that's put back can't undo it.
 pub fn save_wind() {
@@ -152,14 +169,24 @@ pub fn restore(brought: Tree, agreed: [Kite]) fails Obstacle {
   backup.check(brought, @current, agreed)
   today = read_calendar()
   restored = replace_save(order.filled_in(brought), today, agreed)
-  @working = WorkingCopy(json.encode(restored), none, today)
+  @working = @working.after_restore(restored)
   @calendar_day = today
   @recovery = none
+  announce_restore(agreed)
+}
 
+fn announce_restore(agreed: [Kite]) {
   // A restore is only noticed if this changes, whatever the clock says. It goes around the slot,
   // which would stop hearing the other tabs if it found no room.
   now = Clock.now().ms()
-  _ = Storage.set(:local, restored_key, "{if now == @latest_restore { now + 1 } else { now }}")
+  mark = if now == @latest_restore { now + 1 } else { now }
+  _ = Storage.set(:local, restored_key, "{mark}")
+
+  // If there's no room for this, other tabs only give a notice that wasn't needed.
+  agreement = json.encode(Agreement { restored_at: mark, kites: agreed })
+  if not agreed.is_empty() and Storage.set(:unsent, agreement_key, agreement) {
+    @agreement_heeded = agreement
+  }
 }
 
 fn replace_save(brought: Tree, today: DayNumber, agreed: [Kite]) -> Tree fails Obstacle {

@@ -1,7 +1,12 @@
 // What becomes of kites when the storage is full, the save is damaged, or tabs disagree.
-import test_tabs { BrowserTab, css, open_tab, role, wait }
+import json
+import test_tabs { BrowserTab, css, open_blank_tab, open_tab, role, wait }
 import ./backup
-import ./visits { choose_file, fly, fly_mouse_and_self, last_download, restore_elsewhere, text_of }
+import ./samples { march, visited_on }
+import ./tree { Tree }
+import ./visits {
+  choose_file, come_back, fly, fly_mouse_and_self, last_download, restore_elsewhere, text_of,
+}
 
 with test_tabs
 
@@ -111,6 +116,10 @@ fn leaf_after_damage(is_heard: Bool) -> (BrowserTab, BrowserTab) {
   (first, second)
 }
 
+fn lost(word: Str) -> Text {
+  "{word} is no longer in the album, since another tab saved a different tree."
+}
+
 const lost_two =
   "MOUSE and SELF are no longer in the album, since another tab saved a different tree."
 
@@ -138,10 +147,57 @@ test "an unsaved kite that gives way to another tab's is named, and can be resto
   tab.set_storage_full(false)
   fly(open_tab("/"), "fair")
   expect tab.is_visible("FAIR is in the tree.")
-  expect warnings(tab)
-    == ["FAIL is no longer in the album, since another tab saved a different tree."]
+  expect warnings(tab) == [lost("FAIL")]
 
   fresh = restore_elsewhere(back_up_from(tab, ".loss"))
   expect text_of(fresh, "#tally") == "3 kites, held by 3 knots"
   expect album(fresh) == ["MOUSE", "SELF", "FAIL"]
+}
+
+test "each loss is told until it's dismissed, and its backup meets no day away" {
+  set_time_limit(120s)
+  (tab, second) = leaf_after_damage(true)
+  second.close()
+  tab.store(:unsent, "tree", json.encode(Tree(march(5))))
+  wait(24h)
+  expect warnings(tab) == [lost_two, lost("LEAF")]
+  file = back_up_from(tab, ".loss:first-child")
+  expect tab.downloads().map(saved => saved.name) == ["kite-a-day-2027-03-06.json"]
+
+  tab.click(css(".loss:first-child button", text: "Dismiss"))
+  expect warnings(tab) == [lost("LEAF")]
+  tab.close()
+  wait(24h * 14)
+  expect text_of(restore_elsewhere(file), "#tally") == "2 kites, held by 2 knots"
+}
+
+test "a restore excuses only the kites that it asked about, and not another tab's unsaved one" {
+  set_time_limit(120s)
+  tab = fly_mouse_and_self()
+  other = open_tab("/")
+  wait(24h)
+  tab.set_storage_full(true)
+  fly(tab, "fail")
+  tab.set_storage_full(false)
+
+  other.click("Album")
+  choose_file(other, backup.write(visited_on([(1, "FIN"), (2, "MARSH"), (3, "THINE")])))
+  other.click("Replace my tree")
+  expect warnings(tab) == [lost("FAIL")]
+  expect words_in(back_up_from(tab, ".loss")) == ["MOUSE", "SELF", "FAIL"]
+}
+
+test "a kite that was once dropped by agreement is still named if it's flown again and lost" {
+  tab = come_back(open_blank_tab(), 4)
+  other = open_tab("/")
+  fly(tab, "leaf")
+  tab.click("Album")
+  choose_file(tab, backup.write(visited_on([(1, "FIN"), (2, "MARSH")])))
+  for button in ["Replace my tree", "Close the album"] { tab.click(button) }
+  fly(tab, "leaf")
+  for page in [tab, other] { expect warnings(page) == [] }
+
+  tab.store(:unsent, "tree", json.encode(visited_on([(1, "FIN"), (2, "MARSH"), (5, "")])))
+  wait(31s)
+  for page in [tab, other] { expect warnings(page) == [lost("LEAF")] }
 }

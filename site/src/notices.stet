@@ -3,6 +3,7 @@ import locale
 import ./backup_buttons { SaveButton }
 import ./keepsake
 import ./wording
+import ./working_copy { Loss }
 
 pub view Notices() {
   if keepsake.recovery is some(recovery) {
@@ -13,6 +14,9 @@ pub view Notices() {
   <div class="notices">
     if not keepsake.unsaved.is_empty() { <Unsaved/> }
     if keepsake.has_failed { <Failure/> }
+    for number, loss in keepsake.losses key number {
+      <GivenUp loss={loss} on.dismiss={keepsake.dismiss(number)}/>
+    }
   </div>
 }
 
@@ -34,6 +38,17 @@ view Unsaved() {
   <div class="alert danger unsaved" role="alert">
     <p>{wording.not_saved(@words)}</p>
     <SaveButton tree={keepsake.last_visited}/>
+    <AllWords words={@words}/>
+  </div>
+}
+
+view GivenUp(loss: Loss, on.dismiss) {
+  live words = loss.kites.map(kite => kite.word)
+
+  <div class="alert danger loss" role="alert">
+    <p>{wording.given_up(@words)}</p>
+    <SaveButton tree={loss.tree}/>
+    <button on.click={on.dismiss()}>"Dismiss"</button>
     <AllWords words={@words}/>
   </div>
 }

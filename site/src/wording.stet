@@ -125,3 +125,8 @@ pub fn not_saved(words: [Text]) -> Text {
   verb = if words.size == 1 { "isn't" } else { "aren't" }
   "{few(words)} {verb} saved, and will be lost if you close or reload this page."
 }
+
+pub fn given_up(words: [Text]) -> Text {
+  verb = if words.size == 1 { "is" } else { "are" }
+  "{few(words)} {verb} no longer in the album, since another tab saved a different tree."
+}

@@ -24,6 +24,12 @@ pub type WorkingCopy {
   claim if tree_in(@text) is some(found) {
     @saved == found and every kite in found.kites { is_among(kite, @tree.kites) }
   }
+  // A loss names only kites that its tree has, and that the album lacks.
+  claim every loss in @losses {
+    not loss.kites.is_empty() and every kite in loss.kites {
+      is_among(kite, loss.tree.kites) and not is_among(kite, @tree.kites)
+    }
+  }
   // No kite leaves the album without the visitor being told.
   claim every method {
     every kite in (old self).tree.kites { is_among(kite, @tree.kites) or is_told(kite, @losses) }
@@ -85,11 +91,17 @@ pub fn WorkingCopy.read(edit self, text: Text?, earlier: Tree?) {
     else => @tree
   }
 
-  self = if kept is some(tree) {
-    WorkingCopy { ..newest, tree, has_failed: @has_failed }
-  } else {
-    newest
-  }
+  has_failed = @has_failed and kept is not none
+  tree = kept else newest.tree
+  losses = without(@losses + [Loss { kites: @tree.kites, tree: @tree }], tree.kites)
+  self = WorkingCopy { ..newest, tree, has_failed, losses }
+}
+
+// What's left to tell of the `losses`, if these `kites` need no notice.
+fn without(losses: [Loss], kites: [Kite]) -> List<Loss> {
+  losses
+    .map(loss => Loss { ..loss, kites: kites_not_in(loss.kites, kites) })
+    .filter(loss => not loss.kites.is_empty())
 }
 
 // This tab's tree, if it has unsaved kites that still follow on from the `newest` save. That's so
@@ -110,12 +122,13 @@ pub fn WorkingCopy.grow<E>(edit self, change: pure fn(edit Tree) fails E) -> Boo
   var grown = copy ordered
   grown.grow(change)
   if grown == ordered { return false }
+  @losses = without(@losses, grown.kites)
   @tree = grown
   true
 }
 
 pub fn WorkingCopy.note_saved(edit self, text: Str) {
-  proved require tree_in(text) == @tree
+  proved require json.spells(text, @tree)
 
   @text = text
   @is_damaged = false
@@ -124,3 +137,18 @@ pub fn WorkingCopy.note_saved(edit self, text: Str) {
 }
 
 pub fn WorkingCopy.note_failure(edit self) { @has_failed = true }
+
+// This isn't a change that could leave a kite untold, since a restore asks before it drops one.
+pub fn WorkingCopy.after_restore(self, restored: Tree) -> WorkingCopy {
+  WorkingCopy {
+    tree: restored,
+    text: json.encode(restored),
+    is_damaged: false,
+    saved: restored,
+    losses: without(@losses, restored.kites),
+  }
+}
+
+pub fn WorkingCopy.excuse(edit self, agreed: [Kite]) { @losses = without(@losses, agreed) }
+
+pub fn WorkingCopy.dismiss(edit self, loss: Size) { _ = @losses.remove(loss) }
