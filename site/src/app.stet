@@ -17,6 +17,7 @@ import ./play
 import ./practice
 import ./scene { Scene }
 import ./tree { Tree }
+import ./working_copy { WorkingCopy }
 
 // Only restoring a backup can replace the visitor's own tree. Otherwise it's only written by
 // `keepsake.save`, which lets it do nothing but grow, and only today's visit, today's kite and the
@@ -33,6 +34,10 @@ claim never uses keepsake.restore except [backup_buttons.restore_backup]
 // A restore is only allowed to drop kites after a yes.
 claim before keepsake.restore(_, agreed) { agreed.is_empty() or dialog.confirm returned true }
 claim never uses keepsake.save except [keepsake.visit_today, keepsake.fly, keepsake.save_wind]
+
+// A kite only counts as saved once storage has taken it, and only a restore can drop one untold.
+claim before WorkingCopy.note_saved(_, text) { Storage.set_if_unchanged(value: text) returned true }
+claim never uses WorkingCopy.after_restore except [keepsake.restore]
 
 // Days away never damage the tree, so nothing visits a day but opening the page, spelling, flying a
 // kite and restoring a backup.

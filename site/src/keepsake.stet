@@ -148,6 +148,8 @@ fn write(edit own: WorkingCopy) {
       }
   }
 
+  claim before Storage.set(_, key, _) { key != save_key }
+
   text = json.encode(own.tree)
   if not replace_text(own.text, own.is_damaged, text) { return own.note_failure() }
 

@@ -36,7 +36,9 @@ pub type WorkingCopy {
   }
 
 spec fn is_told(kite: Kite, losses: [Loss]) -> Bool {
-  any loss in losses { is_among(kite, loss.kites) and is_among(kite, loss.tree.kites) }
+  any loss in losses {
+    is_among(kite, loss.kites) and is_among(kite, loss.tree.kites)
+  }
 }
 
 pub spec fn is_among(kite: Kite, kites: [Kite]) -> Bool {
@@ -79,6 +81,11 @@ pub fn WorkingCopy.read(edit self, text: Text?, earlier: Tree?) {
   // A tab with no unsaved kite follows the saved tree, whatever it has failed to save.
   claim if (old self).unsaved().is_empty() and tree_in(text) is some(found) {
     @tree == found and not @has_failed
+  }
+
+  // An earlier loss is still told, unless its kite is back.
+  claim every loss in old @losses {
+    every kite in loss.kites { is_among(kite, @tree.kites) or is_told(kite, @losses) }
   }
 
   // No day is visited here but the one that the save has.
