@@ -1,5 +1,5 @@
 """The built page in a real Chromium, for the scripts beside this one and in test/."""
-import fcntl, functools, http.server, json, os, signal, subprocess, threading, time
+import copy, fcntl, functools, http.server, json, os, signal, subprocess, threading, time
 
 NOON_ON_MARCH_1_2027 = 1_803_902_400_000
 DAY = 86_400_000
@@ -19,6 +19,11 @@ class Browser:
         for end in (commands, replies, *ends):
             os.close(end)
         self.commands, self.replies = open(to_browser, "wb"), open(from_browser, "rb")
+        self.address = address
+        self.load(days)
+        time.sleep(8)  # Chromium writes a page's first save to disk after 5 seconds.
+
+    def load(self, days):
         self.session = {}
         tab = self.call("Target.createTarget", url="about:blank")
         self.session = self.call("Target.attachToTarget", **tab, flatten=True)
@@ -27,8 +32,14 @@ class Browser:
         self.call("Page.addScriptToEvaluateOnNewDocument", source=f"""{{
             const now = Date.now, shift = {NOON_ON_MARCH_1_2027 + days * DAY} - now()
             Date.now = () => now() + shift }}""")
-        self.call("Page.navigate", url=address)
-        time.sleep(8)  # Chromium writes a page's first save to disk after 5 seconds.
+        self.call("Page.navigate", url=self.address)
+
+    def open_tab(self, days):
+        """Gives the same browser, driving a new tab."""
+        other = copy.copy(self)
+        other.load(days)
+        time.sleep(2)
+        return other
 
     def call(self, method, **params):
         command = {"id": 1, "method": method, "params": params, **self.session}
@@ -47,6 +58,19 @@ class Browser:
     def evaluate(self, code):
         return self.call("Runtime.evaluate", expression=code, returnByValue=True,
                          awaitPromise=True)["result"].get("value")
+
+    def texts(self, selector):
+        return self.evaluate(f"""[...document.querySelectorAll({selector!r})]
+            .map(element => element.textContent.trim())""")
+
+    def expect(self, selector, *wanted, seconds=10):
+        deadline = time.monotonic() + seconds
+        while (shown := self.texts(selector)) != list(wanted):
+            assert time.monotonic() < deadline, f"{selector} shows {shown}, and not {wanted}"
+            time.sleep(0.1)
+
+    def click(self, selector):
+        self.evaluate(f"document.querySelector({selector!r}).click()")
 
     def move_clock(self, days):
         self.evaluate(f"{{ const now = Date.now; Date.now = () => now() + {days * DAY} }}")
