@@ -1,6 +1,6 @@
 import test_tabs { css, open_tab, role, wait }
+import ./browsing { album, come_back, fly, open_with, travel_west }
 import ./samples { Visit, lone_mouse, make_visit, march, mouse_and_self }
-import ./visits { come_back, fly, open_with, travel_west }
 
 with test_tabs
 
@@ -9,8 +9,7 @@ test "the album keeps every kite, and counts no wind for days away" {
   fly(first, "fail")
   tab = come_back(come_back(come_back(first, 1), 1), 20)
   expect tab.texts(css("#tally")) == ["1 kite, held by 1 knot"]
-  tab.click("Album")
-  expect tab.texts(css("tbody tr")) == [
+  expect album(tab) == [
     "FAIL Mar 6, 2027 In the tree 3",
     "SELF Mar 5, 2027 Blew away Mar 6, 2027 1",
     "MOUSE Mar 4, 2027 Blew away Mar 6, 2027 2",
@@ -27,9 +26,7 @@ test "the album counts the winds that a kite was up for, though the date goes ba
   tab = travel_west(home)
   fly(tab, "seal")
   for _ in 0..2 {
-    tab.click("Album")
-    expect tab.texts(css("tbody tr"))
-      == ["SEAL Mar 5, 2027 In the tree 0", "MOUSE Mar 4, 2027 In the tree 2"]
+    expect album(tab) == ["SEAL Mar 5, 2027 In the tree 0", "MOUSE Mar 4, 2027 In the tree 2"]
     wait(12h)
     tab.reload()
   }
@@ -42,7 +39,7 @@ test "sorted by what became of them, a kite that was lost in March comes before 
   for day in 33..60 { grown.visit(march(day)) }
   tab = open_with(grown)
   for button in ["Album", "Now"] { tab.click(button) }
-  expect tab.texts(css("tbody tr > :nth-child(3)"))
+  expect album(tab, cells: "tr > :nth-child(3)")
     == ["Blew away Mar 6, 2027", "Blew away Mar 6, 2027", "Blew away Apr 19, 2027"]
 }
 
@@ -86,7 +83,7 @@ test "a saved picture has no trace of the draft, which is still there afterward"
 test "the practice album counts days from its own start" {
   tab = open_tab("/")
   for button in ["Practice", "Start over", "Next day", "Grow a week", "Album"] { tab.click(button) }
-  expect tab.texts(css("tbody tr > :nth-child(2)")).join(", ")
+  expect album(tab, cells: "tr > :nth-child(2)").join(", ")
     == "day 8, day 7, day 6, day 5, day 4, day 3, day 2"
 }
 
@@ -106,6 +103,6 @@ test "each column sorts by its value, over a year of visits, with the kites that
     ("Winds weathered", newest_first.sorted_by(kite => grown.winds_weathered(kite))),
   ] {
     tab.click(heading)
-    expect tab.texts(css("tbody .name")) == kites.map(kite => kite.word)
+    expect album(tab, cells: ".name") == kites.map(kite => kite.word)
   }
 }

@@ -1,8 +1,8 @@
 import json
 import test_tabs { css, open_blank_tab, open_tab, role, wait }
+import ./browsing { come_back, fly, kites_drawn, open_on, open_with, text_of, travel_west }
 import ./samples { Visit, after_its_wind, lone_mouse, make_visit, march, mouse_and_self }
 import ./tree { Tree, visited }
-import ./visits { come_back, fly, kites_drawn, open_on, open_with, text_of, travel_west }
 
 with test_tabs
 
@@ -206,7 +206,7 @@ test "on whichever date the clock is put back to, the desk and the picture agree
   expect grown.kites.any(kite => kite.is_up()) and not grown.kites.all(kite => kite.is_up())
 
   kite = grown.kites[each(0..12)]
-  tab = open_on(kite.flown_on, grown)
+  tab = open_on(kite.flown_on, saved: json.encode(grown))
   fate = if kites_drawn(tab).has(kite.word) { "is in the tree" } else { "has blown away" }
   expect text_of(tab, ".note strong") == "{kite.word} {fate}."
 }

@@ -1,11 +1,12 @@
-import ./samples { Visits, lone_mouse, make_visit, march, mouse_and_self, self_just_flown }
+import ./samples {
+  Visits, fail_just_flown, lone_mouse, make_visit, march, mouse_and_self, self_just_flown,
+}
 
 // The first release with backups wrote this. Visitors have such files, so never edit it.
 const first_backup: Str = embed "saves/first_backup.json"
 
 test "one of the first backups still reads" {
-  var grown = mouse_and_self()
-  grown.fly("FAIL")
+  var grown = fail_just_flown()
   grown.visit(march(7))
   expect read(first_backup) == grown
 }

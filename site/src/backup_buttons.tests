@@ -1,35 +1,16 @@
 import json
-import test_tabs { BrowserTab, css, open_blank_tab, open_tab, role, wait }
+import test_tabs { BrowserTab, css, open_tab, role, wait }
+import ./browsing {
+  album, back_up, choose_file, come_back, fly, kites_drawn, open_on, open_with, question, reports,
+  restore_from_album, text_of,
+}
 import ./samples {
-  Visit, after_its_wind, as_first_released, done_after_its_wind, lone_mouse, make_visit, march,
-  mouse_and_self, self_just_flown, visited_on,
+  Visit, after_its_wind, as_first_released, done_after_its_wind, fail_just_flown, lone_mouse,
+  make_visit, march, mouse_and_self, self_just_flown, visited_on,
 }
 import ./tree { Tree, visited }
-import ./visits { back_up, choose_file, come_back, fly, kites_drawn, open_on, open_with, text_of }
 
 with test_tabs
-
-// Restores from the album, and leaves that open.
-fn restore(tab: BrowserTab, contents: [u8]) {
-  tab.click("Album")
-  choose_file(tab, contents)
-}
-
-fn reports(tab: BrowserTab) -> List<Text> { tab.texts(css(".toast > :first-child")) }
-
-fn question(tab: BrowserTab) -> Text { text_of(tab, "dialog.confirm h2 + p") }
-
-// Opens the page on a day of March, in a browser that has none of the site's data.
-fn open_fresh(day: Int) -> BrowserTab {
-  tab = open_blank_tab()
-  wait(24h * (day - 1))
-  tab.visit("/")
-  tab
-}
-
-fn backup_a() -> Text { backup.write(self_just_flown()) }
-
-fn backup_b() -> Text { backup.write(mouse_and_self()) }
 
 const unreadable = "That file isn't a backup that can be read."
 const unsaved = "The backup couldn't be saved in this browser, so your tree is as it was."
@@ -39,11 +20,10 @@ fn too_few(in_backup: Int, in_album: Int) -> Text {
   "The backup has {in_backup} kites, and this album has {in_album}. A backup is only restored if it has more."
 }
 
-// What the open album and the page behind it show, once backup A is restored on March 20.
-fn expect_a_on_the_20th(tab: BrowserTab) {
+// What the open album and the page behind it show, once SELF's day is restored on March 20.
+fn expect_self_restored_on_the_20th(tab: BrowserTab) {
   expect reports(tab) == [restored_two] and text_of(tab, "#tally") == "2 kites, held by 2 knots"
-  expect tab.texts(css("tbody tr"))
-    == ["SELF Mar 5, 2027 In the tree 1", "MOUSE Mar 4, 2027 In the tree 2"]
+  expect album(tab) == ["SELF Mar 5, 2027 In the tree 1", "MOUSE Mar 4, 2027 In the tree 2"]
   expect text_of(tab, ".gust text") == "CCCCCCCCC"
   tab.click("Close the album")
   fly(tab, "hose")
@@ -83,24 +63,24 @@ test "only the visitor's own album says where the tree is kept, and offers backu
 }
 
 test "a backup that's restored days later meets only the wind of its own date" {
-  tab = open_fresh(20)
+  tab = open_on(march(20))
   tab.type("Today’s word", "hose")
   expect tab.is_disabled("Fly this kite")
-  restore(tab, backup_a())
-  expect_a_on_the_20th(tab)
+  restore_from_album(tab, backup.write(self_just_flown()))
+  expect_self_restored_on_the_20th(tab)
 }
 
 test "the wind of a backup's own date can take its kites" {
-  tab = open_fresh(20)
-  restore(tab, backup_b())
+  tab = open_on(march(20))
+  restore_from_album(tab, backup.write(mouse_and_self()))
   expect reports(tab) == [restored_two]
-  expect tab.texts(css("tbody tr"))
+  expect album(tab)
     == ["SELF Mar 5, 2027 Blew away Mar 6, 2027 1", "MOUSE Mar 4, 2027 Blew away Mar 6, 2027 2"]
 }
 
 test "a backup from a later date meets no wind" {
-  tab = open_fresh(2)
-  restore(tab, backup_b())
+  tab = open_on(march(2))
+  restore_from_album(tab, backup.write(mouse_and_self()))
   expect text_of(tab, "#day") == "Tuesday, March 2, 2027" and kites_drawn(tab) == ["MOUSE", "SELF"]
   expect tab.count(css(".gust")) == 0
 }
@@ -109,46 +89,46 @@ test "a backup is refused unless it has more kites, and a later one is taken wit
   set_time_limit(120s)
   home = open_with(self_just_flown())
   phone = open_tab("/", browser: "phone")
-  restore(phone, back_up(home))
+  restore_from_album(phone, back_up(home))
   wait(24h)
   home.reload()
   phone.reload()
 
-  b = back_up(home)
-  restore(home, b)
+  two_kites = back_up(home)
+  restore_from_album(home, two_kites)
   expect reports(home) == [too_few(2, 2)]
   home.click("Close the album")
   fly(home, "fail")
-  restore(home, b)
+  restore_from_album(home, two_kites)
   expect reports(home) == [too_few(2, 3)] and text_of(home, "#tally") == "3 kites, held by 3 knots"
   home.click("Close the album")
 
-  restore(phone, back_up(home))
+  restore_from_album(phone, back_up(home))
   expect reports(phone) == ["Your tree was restored. Its album has 3 kites."]
   expect text_of(phone, "#tally") == "3 kites, held by 3 knots"
   expect phone.is_visible("FAIL is in the tree.")
 }
 
 test "the page asks before it drops a kite, and the same file can be chosen again" {
-  tab = open_fresh(20)
+  tab = open_on(march(20))
   fly(tab, "host")
   saved = tab.stored(:unsent, "tree")
-  restore(tab, backup_a())
+  restore_from_album(tab, backup.write(self_just_flown()))
   expect question(tab)
     == "The backup has 2 kites, and this album has 1. Of yours, 1 would be dropped: HOST."
   if each(true, false) { tab.click("Cancel") } else { tab.press("escape") }
   expect kites_drawn(tab) == ["HOST"] and tab.stored(:unsent, "tree") == saved
   expect reports(tab) == []
 
-  choose_file(tab, backup_a())
+  choose_file(tab, backup.write(self_just_flown()))
   tab.click("Replace my tree")
-  expect_a_on_the_20th(tab)
+  expect_self_restored_on_the_20th(tab)
 }
 
 test "a kite that another tab flies while the page is asking can get the backup refused" {
-  tab = open_fresh(20)
+  tab = open_on(march(20))
   fly(tab, "host")
-  restore(tab, backup_a())
+  restore_from_album(tab, backup.write(self_just_flown()))
   wait(24h)
   other = open_tab("/")
   for _ in 0..7 { other.click("Hint") }
@@ -157,21 +137,21 @@ test "a kite that another tab flies while the page is asking can get the backup 
 
   tab.click("Replace my tree")
   expect reports(tab) == [too_few(2, 2)] and tab.stored(:unsent, "tree") == saved
-  expect tab.texts(css("tbody .name")).size == 2 and kites_drawn(tab) == kites_drawn(other)
+  expect album(tab, cells: ".name").size == 2 and kites_drawn(tab) == kites_drawn(other)
 }
 
 test "a file that isn't a sound backup is refused, and changes nothing" {
   set_time_limit(120s)
-  tab = open_fresh(5)
+  tab = open_on(march(5))
   saved = tab.stored(:unsent, "tree")
   for button in ["Album", "Save a picture"] { tab.click(button) }
 
-  a = backup_a()
+  sound = backup.write(self_just_flown())
   files: List<List<u8>> = [
     [],
     tab.downloads()[0].body,
-    concat([a.first_bytes(a.size / 2)]),
-    concat([a.replace("MOUSE", "MOUZE")]),
+    concat([sound.first_bytes(sound.size / 2)]),
+    concat([sound.replace("MOUSE", "MOUZE")]),
     [0xff, 0xd8, 0xff],
   ]
   for contents in files {
@@ -182,9 +162,9 @@ test "a file that isn't a sound backup is refused, and changes nothing" {
 }
 
 test "a backup that can't be saved changes nothing, then or at the next save" {
-  tab = open_fresh(5)
+  tab = open_on(march(5))
   tab.set_storage_full(true)
-  restore(tab, backup_a())
+  restore_from_album(tab, backup.write(self_just_flown()))
   expect reports(tab) == [unsaved] and kites_drawn(tab) == []
   expect tab.stored(:unsent, "tree") == json.encode(Tree(march(5)))
 
@@ -196,8 +176,8 @@ test "a backup that can't be saved changes nothing, then or at the next save" {
 }
 
 test "a lost tree is restored from beside the welcome, with that day's kite still flown" {
-  tab = open_fresh(5)
-  choose_file(tab, backup_a())
+  tab = open_on(march(5))
+  choose_file(tab, backup.write(self_just_flown()))
   expect reports(tab) == [restored_two] and tab.count(css("dialog, .gust")) == 0
   for _ in 0..2 {
     expect text_of(tab, "#tally") == "2 kites, held by 2 knots" and tab.count(css(".tile")) == 0
@@ -219,7 +199,7 @@ test "the welcome offers a restore only while the visitor's own album is empty" 
 
 test "a restore can be asked for, agreed to and acknowledged by keyboard, on a small phone" {
   set_time_limit(120s)
-  tab = open_fresh(20)
+  tab = open_on(march(20))
   tab.resize(340, 700)
   expect not tab.overflows_horizontally(css("html"))
   fly(tab, "host")
@@ -230,7 +210,7 @@ test "a restore can be asked for, agreed to and acknowledged by keyboard, on a s
   tab.press("tab")
   expect tab.is_focused("Restore a backup") and not tab.overflows_horizontally(css(".album"))
 
-  choose_file(tab, backup_a())
+  choose_file(tab, backup.write(self_just_flown()))
   expect tab.is_focused("Cancel") and not tab.overflows_horizontally(css("dialog.confirm"))
   tab.press("tab")
   tab.press("enter")
@@ -238,13 +218,6 @@ test "a restore can be asked for, agreed to and acknowledged by keyboard, on a s
   tab.press("f8")
   tab.press("enter")
   expect reports(tab) == []
-}
-
-// MOUSE, SELF and FAIL, on March 6.
-fn backup_c() -> Text {
-  var grown = mouse_and_self()
-  grown.fly("FAIL")
-  backup.write(grown)
 }
 
 // A tree on March 6 that shares no kite with the backups.
@@ -259,16 +232,16 @@ fn other_tree(kites: Int) -> Text {
 }
 
 test "a tab that missed another's kites judges by the newest save" {
-  tab = open_fresh(6)
+  tab = open_on(march(6))
   tab.store(:unsent, "tree", other_tree(3), is_heard: false)
-  choose_file(tab, backup_c())
+  choose_file(tab, backup.write(fail_just_flown()))
   expect reports(tab) == [too_few(3, 3)] and tab.stored(:unsent, "tree") == other_tree(3)
 }
 
 test "agreeing to drop one kite drops no other, so the page asks again" {
-  tab = open_fresh(6)
+  tab = open_on(march(6))
   fly(tab, "leaf")
-  restore(tab, backup_c())
+  restore_from_album(tab, backup.write(fail_just_flown()))
   tab.store(:unsent, "tree", other_tree(2), is_heard: each(true, false))
   tab.click("Replace my tree")
   expect question(tab)
@@ -279,16 +252,16 @@ test "agreeing to drop one kite drops no other, so the page asks again" {
 }
 
 test "a kite that couldn't be saved isn't dropped unasked, and doesn't hold up a restore" {
-  tab = open_fresh(6)
+  tab = open_on(march(6))
   tab.set_storage_full(true)
   fly(tab, "leaf")
-  restore(tab, backup_c())
+  restore_from_album(tab, backup.write(fail_just_flown()))
   expect question(tab).ends_with("1 would be dropped: LEAF.")
   tab.click("Replace my tree")
   expect reports(tab) == [unsaved] and kites_drawn(tab) == ["LEAF"]
 
   tab.set_storage_full(false)
-  choose_file(tab, backup_c())
+  choose_file(tab, backup.write(fail_just_flown()))
   tab.click("Replace my tree")
   for _ in 0..2 {
     expect kites_drawn(tab) == ["MOUSE", "SELF", "FAIL"] and tab.count(role(:alert)) == 0
@@ -297,21 +270,21 @@ test "a kite that couldn't be saved isn't dropped unasked, and doesn't hold up a
 }
 
 test "a tab whose own save failed still judges by another tab's save" {
-  tab = open_fresh(6)
+  tab = open_on(march(6))
   tab.set_storage_full(true)
   fly(tab, "leaf")
   tab.set_storage_full(false)
-  restore(tab, backup_c())
+  restore_from_album(tab, backup.write(fail_just_flown()))
   tab.store(:unsent, "tree", other_tree(3))
   tab.click("Replace my tree")
   expect reports(tab) == [too_few(3, 3)] and tab.stored(:unsent, "tree") == other_tree(3)
 }
 
 test "a restore visits the date on which it's agreed to, and a canceled one visits none" {
-  tab = open_fresh(20)
+  tab = open_on(march(20))
   fly(tab, "host")
   wait(15h - 10s)
-  restore(tab, backup_a())
+  restore_from_album(tab, backup.write(self_just_flown()))
   wait(15s)
   if each(true, false) {
     tab.click("Cancel")
@@ -323,13 +296,13 @@ test "a restore visits the date on which it's agreed to, and a canceled one visi
 }
 
 test "other tabs follow a restore, and the practice tree is left alone" {
-  tab = open_fresh(6)
+  tab = open_on(march(6))
   other = open_tab("/")
   for button in ["Practice", "My tree"] { other.click(button) }
   other.type("Today’s word", "leaf")
   practice = tab.stored(:local, "practice") else panic("no practice tree was saved")
 
-  choose_file(tab, backup_a())
+  choose_file(tab, backup.write(self_just_flown()))
   expect kites_drawn(other) == ["MOUSE", "SELF"] and other.value("Today’s word") == ""
   fly(other, "fail")
   expect kites_drawn(tab) == ["MOUSE", "SELF", "FAIL"]
@@ -337,18 +310,18 @@ test "other tabs follow a restore, and the practice tree is left alone" {
 }
 
 test "a restore sets a damaged save aside, and takes its notice from every tab" {
-  tab = open_fresh(5)
+  tab = open_on(march(5))
   tab.store(:unsent, "tree", "scribble")
   tab.reload()
   other = open_tab("/")
 
   tab.set_storage_full(true)
-  choose_file(tab, backup_a())
+  choose_file(tab, backup.write(self_just_flown()))
   expect reports(tab) == [unsaved] and tab.stored(:unsent, "tree") == "scribble"
   for page in [tab, other] { expect page.has_text(role(:alert), "couldn't be read") }
 
   tab.set_storage_full(false)
-  choose_file(tab, backup_a())
+  choose_file(tab, backup.write(self_just_flown()))
   expect tab.stored(:unsent, "tree.unread") == "scribble"
   for page in [tab, other] {
     expect kites_drawn(page) == ["MOUSE", "SELF"] and page.count(role(:alert)) == 0
@@ -356,7 +329,7 @@ test "a restore sets a damaged save aside, and takes its notice from every tab" 
 }
 
 test "another tab's kite doesn't take the notice of a damaged save away" {
-  tab = open_fresh(5)
+  tab = open_on(march(5))
   tab.store(:unsent, "tree", "scribble")
   tab.reload()
   fly(open_tab("/"), "leaf")
@@ -393,23 +366,23 @@ test "a tree of five years comes back in another browser just as it was" {
 
 test "a backup whose dates are at either end of the calendar is restored and shown" {
   day = each(-719_528, 2_932_896)
-  tab = open_fresh(5)
-  restore(tab, backup_a().replace("{march(5)}", "{day}"))
+  tab = open_on(march(5))
+  restore_from_album(tab, backup.write(self_just_flown()).replace("{march(5)}", "{day}"))
   expect reports(tab) == [restored_two] and text_of(tab, "#day") == "Friday, March 5, 2027"
-  expect tab.texts(css("tbody .name")) == ["SELF", "MOUSE"] and tab.count(role(:alert)) == 0
+  expect album(tab, cells: ".name") == ["SELF", "MOUSE"] and tab.count(role(:alert)) == 0
 }
 
 test "an open page's last copy of a damaged save isn't given up for an older backup" {
   tab = open_with(mouse_and_self())
   fly(tab, "fail")
   tab.store(:unsent, "tree", "scribble", is_heard: each(true, false))
-  restore(tab, backup_a())
+  restore_from_album(tab, backup.write(self_just_flown()))
   expect reports(tab) == [too_few(2, 3)] and kites_drawn(tab) == ["MOUSE", "SELF", "FAIL"]
   expect tab.stored(:unsent, "tree") == "scribble"
 }
 
 test "a restore saves the order of the first release's kites" {
-  tab = open_fresh(5)
+  tab = open_on(march(5))
   choose_file(tab, backup.write(as_first_released(done_after_its_wind())))
   expect tab.stored(:unsent, "tree") == json.encode(visited(done_after_its_wind(), march(5)))
 }

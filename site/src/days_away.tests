@@ -1,10 +1,10 @@
 // Which winds blow on a page that's left open, and in the backups that it saves.
 import json
 import test_tabs { BrowserTab, open_tab, wait }
-import ./samples { march, visited_on }
-import ./visits {
+import ./browsing {
   back_up, come_back, fly_mouse_and_self, kites_drawn, look_back, restore_elsewhere, text_of,
 }
+import ./samples { visited_on }
 
 with test_tabs
 

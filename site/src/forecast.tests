@@ -1,9 +1,9 @@
 import json
 import test_tabs { css }
+import ./browsing { come_back, open_with, text_of }
 import ./outlook { Outlook }
 import ./samples { lone_mouse, march, mouse_and_self }
 import ./tree { Tree }
-import ./visits { come_back, open_with, text_of }
 
 with test_tabs
 

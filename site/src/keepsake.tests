@@ -1,10 +1,10 @@
 import json
 import page
-import test_tabs { BrowserTab, open_blank_tab, open_tab, role, wait }
+import test_tabs { open_blank_tab, open_tab, role, wait }
+import ./browsing { come_back, kites_drawn, open_on, open_with }
 import ./samples {
   after_its_wind, as_first_released, done_after_its_wind, lone_mouse, march, mouse_and_self,
 }
-import ./visits { come_back, kites_drawn, open_with }
 
 // A page test can't kill its browser, so slow/killed_browser.py checks that this area is enough.
 test "each change to the tree is saved at once, in the area that outlasts a killed browser"
@@ -15,7 +15,7 @@ test "each change to the tree is saved at once, in the area that outlasts a kill
   var expected = Tree(march(1))
   expect tab.stored(:unsent, "tree") == json.encode(expected)
   for word in ["DEFINE", "MARSH", "THINE"] {
-    visits.fly(tab, word)
+    browsing.fly(tab, word)
     expected.fly(word)
     expect tab.stored(:unsent, "tree") == json.encode(expected)
 
@@ -32,20 +32,11 @@ test "each change to the tree is saved at once, in the area that outlasts a kill
   }
 }
 
-// Opens the page on March 5, with the text that an earlier release left.
-fn open_after_upgrade(earlier: Str) -> BrowserTab {
-  tab = open_blank_tab()
-  wait(24h * 4)
-  tab.store(:local, "tree", earlier)
-  tab.visit("/")
-  tab
-}
-
 test "an earlier release's tree is carried over once, and is left as it was" with test_tabs {
   earlier = json.encode(lone_mouse())
-  first = open_after_upgrade(earlier)
+  first = open_on(march(5), saved: earlier)
   expect first.stored(:unsent, "tree") == earlier
-  visits.fly(first, "self")
+  browsing.fly(first, "self")
   tab = come_back(first, 1)
   expect kites_drawn(tab) == ["MOUSE", "SELF"] and tab.count(role(:alert)) == 0
   expect tab.stored(:unsent, "tree") == json.encode(mouse_and_self())
@@ -53,27 +44,23 @@ test "an earlier release's tree is carried over once, and is left as it was" wit
 }
 
 test "an earlier release's damaged save is reported once, and is left as it was" with test_tabs {
-  tab = open_after_upgrade("scribble")
+  tab = open_on(march(5), saved: "scribble")
   expect tab.has_text(role(:alert), "so this is a new one.")
-  visits.fly(tab, "leaf")
+  browsing.fly(tab, "leaf")
   tab.reload()
   expect kites_drawn(tab) == ["LEAF"] and tab.count(role(:alert)) == 0
   expect tab.stored(:local, "tree") == "scribble"
 }
 
 test "if the save is damaged later, the earlier release's tree is the last copy" with test_tabs {
-  tab = open_after_upgrade(json.encode(lone_mouse()))
+  tab = open_on(march(5), saved: json.encode(lone_mouse()))
   tab.store(:unsent, "tree", "scribble")
   tab.reload()
   expect kites_drawn(tab) == ["MOUSE"] and tab.has_text(role(:alert), "the last copy")
 }
 
 test "an earlier release's tree is still shown if there's no room to carry it over" with test_tabs {
-  tab = open_blank_tab()
-  wait(24h * 4)
-  tab.store(:local, "tree", json.encode(lone_mouse()))
-  tab.set_storage_full(true)
-  tab.visit("/")
+  tab = open_on(march(5), saved: json.encode(lone_mouse()), is_full: true)
   expect kites_drawn(tab) == ["MOUSE"] and tab.has_text(role(:alert), "couldn't be saved")
 }
 
@@ -137,6 +124,6 @@ test "a save that has more than this release knows of is set aside when it's rep
   tab = open_with(lone_mouse())
   later = json.encode(lone_mouse()).replace(`"today"`, `"stars":3,"today"`)
   tab.store(:unsent, "tree", later)
-  visits.fly(tab, "self")
+  browsing.fly(tab, "self")
   expect come_back(tab, 1).stored(:unsent, "tree.replaced") == later
 }

@@ -1,6 +1,6 @@
 import test_tabs { css, wait }
+import ./browsing { come_back, fly, open_with, text_of }
 import ./samples { lone_mouse, mouse_and_self }
-import ./visits { come_back, fly, open_with, text_of }
 
 with test_tabs
 

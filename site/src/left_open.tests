@@ -1,39 +1,18 @@
 // A page that's left open while the date changes. A page test's clock can't be put back, so that's
 // in test/clock_put_back.py.
 import json
-import test_tabs { BrowserTab, css, open_blank_tab, open_tab, role, wait }
+import test_tabs { css, open_tab, role, wait }
+import ./browsing {
+  album, come_back, expect_march_6, fly, kites_drawn, open_day, open_late, text_of, title_and_tally,
+  wait_for_a_minute_past_midnight,
+}
 import ./samples {
   after_its_wind, as_first_released, done_after_its_wind, lone_mouse, march, mouse_and_self,
   self_just_flown,
 }
 import ./tree { Tree, visited }
-import ./visits { come_back, fly, kites_drawn, open_day, open_with, text_of, title_and_tally }
 
 with test_tabs
-
-// Opens the page ten seconds before the tree's day ends.
-fn open_late(saved: Tree) -> BrowserTab {
-  blank = open_blank_tab()
-  wait(15h - 10s)
-  blank.close()
-  open_with(saved)
-}
-
-fn wait_for_a_minute_past_midnight() { wait(70s) }
-
-fn expect_march_6(tab: BrowserTab) {
-  expect title_and_tally(tab) == "Saturday, March 6, 2027: 2 kites, held by 2 knots"
-  expect text_of(tab, "#news") == "Last night’s C wind took no kite."
-  expect text_of(tab, ".tile") == "EWUAAIFLR" and tab.value("Today’s word") == ""
-  expect tab.is_visible("The wind tonight: M") and not tab.is_visible("Begin the day")
-}
-
-fn album_rows(tab: BrowserTab) -> List<Text> {
-  tab.click("Album")
-  rows = tab.texts(css("tbody tr"))
-  tab.click("Close the album")
-  rows
-}
 
 test "each new day is shown with no press, and its kite can be flown straight away" {
   set_time_limit(120s)
@@ -46,7 +25,7 @@ test "each new day is shown with no press, and its kite can be flown straight aw
   wait(24h)
   expect text_of(tab, "#news") == "Last night’s M wind took MOUSE and SELF."
   expect text_of(tab, "#tally") == "1 kite, held by 1 knot" and text_of(tab, ".tile") == "HLPBIMAES"
-  expect album_rows(tab) == [
+  expect album(tab) == [
     "FAIL Mar 6, 2027 In the tree 1",
     "SELF Mar 5, 2027 Blew away Mar 6, 2027 1",
     "MOUSE Mar 4, 2027 Blew away Mar 6, 2027 2",
@@ -72,7 +51,7 @@ test "a page that's left alone shows each day, but meets only the last visit's w
   // Neither of these is a visit, so the M wind, which would take both kites, never blows.
   tab.hide()
   tab.show()
-  expect album_rows(tab).size == 2
+  expect album(tab).size == 2
   wait(24h)
   for _ in 0..2 {
     expect title_and_tally(tab) == "Sunday, March 7, 2027: 2 kites, held by 2 knots"
@@ -119,7 +98,7 @@ test "a draft that's submitted just after midnight isn't flown, though it fits t
   tab.press("enter")
   expect title_and_tally(tab)
     == "Sunday, March 7, 2027: Nothing hangs here but the ribbons on the branches."
-  expect tab.value("Today’s word") == "" and album_rows(tab).size == 2
+  expect tab.value("Today’s word") == "" and album(tab).size == 2
   fly(tab, "ale")
   expect text_of(tab, "#tally") == "1 kite, held by 1 knot"
 }
@@ -153,7 +132,7 @@ test "two open tabs both show the new day, and share its wind and its kite" {
   fly(first, "fail")
   expect second.is_visible("FAIL is in the tree.") and second.count(css(".tile")) == 0
   for tab in [first, second] {
-    expect album_rows(tab) == [
+    expect album(tab) == [
       "FAIL Mar 6, 2027 In the tree 0",
       "SELF Mar 5, 2027 In the tree 1",
       "MOUSE Mar 4, 2027 In the tree 2",
@@ -174,7 +153,7 @@ test "a kite is flown on the date on show, though a tab on another date saved la
   tab.store(:unsent, "tree", json.encode(visited(lone_mouse(), march(6))), is_heard: false)
   tab.click("Fly this kite")
   expect text_of(tab, "#day") == "Friday, March 5, 2027"
-  expect album_rows(tab) == ["LEAF Mar 5, 2027 In the tree 0", "MOUSE Mar 4, 2027 In the tree 2"]
+  expect album(tab) == ["LEAF Mar 5, 2027 In the tree 0", "MOUSE Mar 4, 2027 In the tree 2"]
 }
 
 test "a tab that slept through another's visit shows the newest tree on the new day" {

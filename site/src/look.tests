@@ -1,11 +1,12 @@
 import json
 import test_tabs { BrowserTab, css, open_tab, wait }
 import ./backup
+import ./browsing {
+  fly, kites_drawn, look_back, open_day, open_on, open_with, restore_from_album, text_of,
+  title_and_tally,
+}
 import ./samples { after_its_wind, five_kites, march, mouse_and_self }
 import ./tree { visited }
-import ./visits {
-  choose_file, fly, kites_drawn, look_back, open_day, open_on, open_with, text_of, title_and_tally,
-}
 
 with test_tabs
 
@@ -41,7 +42,7 @@ test "Play stops when it's paused, when the visitor moves by hand, and when the 
 
 test "no key spells or flies a word, nothing is saved, and the draft is there afterward" {
   set_time_limit(120s)
-  tab = open_on(march(21), five_kites())
+  tab = open_on(march(21), saved: json.encode(five_kites()))
   tab.type("Today’s word", "win")
   saved = tab.stored(:unsent, "tree")
   look_back(tab)
@@ -106,14 +107,13 @@ test "a reload or switching trees ends the look" {
 
 test "each restore ends the look, in any tab, and one that's refused doesn't" {
   set_time_limit(120s)
-  tab = open_on(march(21), mouse_and_self())
+  tab = open_on(march(21), saved: json.encode(mouse_and_self()))
   restorer = if each(true, false) { tab } else { open_tab("/") }
   var six_kites = visited(five_kites(), march(21))
   six_kites.fly("WIN")
   for (brought, is_taken) in [(mouse_and_self(), false), (five_kites(), true), (six_kites, true)] {
     look_back(tab)
-    restorer.click("Album")
-    choose_file(restorer, backup.write(brought))
+    restore_from_album(restorer, backup.write(brought))
     for button in ["OK", "Close the album"] { restorer.click(button) }
     expect is_looking(tab) != is_taken
   }

@@ -1,32 +1,15 @@
 // What becomes of kites when the storage is full, the save is damaged, or tabs disagree.
 import json
-import test_tabs { BrowserTab, css, open_blank_tab, open_tab, role, wait }
+import test_tabs { BrowserTab, css, open_tab, role, wait }
 import ./backup
+import ./browsing {
+  album, back_up_from, fly, fly_mouse_and_self, open_on, question, restore_elsewhere,
+  restore_from_album, text_of, warnings, words_in,
+}
 import ./samples { march, visited_on }
 import ./tree { Tree }
-import ./visits {
-  choose_file, come_back, fly, fly_mouse_and_self, last_download, restore_elsewhere, text_of,
-}
 
 with test_tabs
-
-fn album(tab: BrowserTab) -> List<Text> {
-  tab.click("Album")
-  words = tab.texts(css("tbody .name")).reversed()
-  tab.click("Close the album")
-  words
-}
-
-fn warnings(tab: BrowserTab) -> List<Text> { tab.texts(css("[role=alert] > p")) }
-
-fn back_up_from(tab: BrowserTab, notice: Str) -> Text {
-  tab.click(css("{notice} button", text: "Save a backup"))
-  last_download(tab)
-}
-
-fn words_in(file: Str) -> List<Text> {
-  (backup.read(file) else panic("that's no backup")).kites.map(kite => kite.word)
-}
 
 // March 6 has come, and there was no room to save its wind.
 fn full_on_march_6() -> BrowserTab {
@@ -50,7 +33,7 @@ test "once there's room, a tab saves again, though another has saved since" {
 
   tab.reload()
   expect text_of(tab, "#tally") == "2 kites, held by 4 knots"
-  expect album(tab) == ["MOUSE", "SELF", "FAIL", "MILES"]
+  expect album(tab, cells: ".name") == ["MILES", "FAIL", "SELF", "MOUSE"]
 }
 
 test "a tab whose save failed follows another tab's kite, and offers no second one" {
@@ -72,11 +55,12 @@ test "an unsaved kite outlasts another tab's visit and wind, and is saved with t
   wait(24h)
   other.reload()
   tab.show()
-  expect album(tab) == ["MOUSE", "SELF", "FAIL"] and album(other) == ["MOUSE", "SELF"]
+  expect album(tab, cells: ".name") == ["FAIL", "SELF", "MOUSE"]
+    and album(other, cells: ".name") == ["SELF", "MOUSE"]
   expect tab.count(css("#proviso")) == 0
 
   fly(tab, "miles")
-  expect album(other) == ["MOUSE", "SELF", "FAIL", "MILES"]
+  expect album(other, cells: ".name") == ["MILES", "FAIL", "SELF", "MOUSE"]
   expect text_of(other, "#tally") == "2 kites, held by 4 knots"
 }
 
@@ -103,7 +87,7 @@ test "a kite that isn't saved is named until it is, whatever was dismissed befor
   fly(tab, "miles")
   expect tab.count(role(:alert)) == 0
   tab.reload()
-  expect album(tab) == ["MOUSE", "SELF", "FAIL", "MILES"]
+  expect album(tab, cells: ".name") == ["MILES", "FAIL", "SELF", "MOUSE"]
 }
 
 // Both tabs have just been given LEAF's new tree in place of a damaged save.
@@ -129,9 +113,8 @@ test "the last whole copy of a tree can be restored, and a kite that's dropped b
 
   file = back_up_from(first, ".loss")
   restorer = each(first, second)
-  restorer.click("Album")
-  choose_file(restorer, file)
-  expect text_of(restorer, "dialog.confirm h2 + p").ends_with("1 would be dropped: LEAF.")
+  restore_from_album(restorer, file)
+  expect question(restorer).ends_with("1 would be dropped: LEAF.")
   restorer.click("Replace my tree")
   for tab in [first, second] {
     expect text_of(tab, "#tally") == "2 kites, held by 2 knots" and tab.count(css(".alert")) == 0
@@ -151,7 +134,7 @@ test "an unsaved kite that gives way to another tab's is named, and can be resto
 
   fresh = restore_elsewhere(back_up_from(tab, ".loss"))
   expect text_of(fresh, "#tally") == "3 kites, held by 3 knots"
-  expect album(fresh) == ["MOUSE", "SELF", "FAIL"]
+  expect album(fresh, cells: ".name") == ["FAIL", "SELF", "MOUSE"]
 }
 
 test "each loss is told until it's dismissed, and its backup meets no day away" {
@@ -180,19 +163,17 @@ test "a restore excuses only the kites that it asked about, and not another tab'
   fly(tab, "fail")
   tab.set_storage_full(false)
 
-  other.click("Album")
-  choose_file(other, backup.write(visited_on([(1, "FIN"), (2, "MARSH"), (3, "THINE")])))
+  restore_from_album(other, backup.write(visited_on([(1, "FIN"), (2, "MARSH"), (3, "THINE")])))
   other.click("Replace my tree")
   expect warnings(tab) == [lost("FAIL")]
   expect words_in(back_up_from(tab, ".loss")) == ["MOUSE", "SELF", "FAIL"]
 }
 
 test "a kite that was once dropped by agreement is still named if it's flown again and lost" {
-  tab = come_back(open_blank_tab(), 4)
+  tab = open_on(march(5))
   other = open_tab("/")
   fly(tab, "leaf")
-  tab.click("Album")
-  choose_file(tab, backup.write(visited_on([(1, "FIN"), (2, "MARSH")])))
+  restore_from_album(tab, backup.write(visited_on([(1, "FIN"), (2, "MARSH")])))
   for button in ["Replace my tree", "Close the album"] { tab.click(button) }
   fly(tab, "leaf")
   for page in [tab, other] { expect warnings(page) == [] }

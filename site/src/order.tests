@@ -1,11 +1,9 @@
 import json
 import ./past { Past }
 import ./samples {
-  Gap, Visit, Visits, as_first_released, clock_put_back, done_after_its_wind, five_kites,
-  five_kites_edited, make_visit, march, visited_on,
+  Gap, Visit, Visits, as_first_released, clock_put_back, done_after_its_wind, first_release_json,
+  five_kites, five_kites_edited, make_visit, march, visited_on,
 }
-
-const first_release: Str = embed "saves/first_release.json"
 
 test "the order is exact if the clock never went back" (visits: Visits) {
   var grown = Tree(march(8))
@@ -57,7 +55,7 @@ test "the order is found from the dates, or else from the knots" {
 }
 
 test "the first release's own save, whose clock went back twice, gets its order" {
-  saved = json.try_decode<Tree>(first_release) else panic("the tree was refused")
+  saved = json.try_decode<Tree>(first_release_json) else panic("the tree was refused")
   expect filled_in(saved).kites.map(kite => kite.winds_before else 99) == [0, 1, 2, 3, 3]
 }
 

@@ -1,6 +1,8 @@
 import test_tabs { BrowserTab, css, open_tab }
+import ./browsing {
+  album, fly, kites_drawn, look_back, open_day, open_with, text_of, title_and_tally,
+}
 import ./samples { as_first_released, clock_put_back, five_kites, five_kites_edited }
-import ./visits { fly, kites_drawn, look_back, open_day, open_with, text_of, title_and_tally }
 
 with test_tabs
 
@@ -115,7 +117,7 @@ test "a tree whose past can't be shown says so, and still plays" {
   tab = open_with(grown)
   expect text_of(tab, "#tally") == "3 kites, held by 3 knots"
   tab.click("Album")
-  expect tab.texts(css("tbody .name")) == ["HOST", "MILES", "FAIL", "SELF", "MOUSE"]
+  expect album(tab, cells: ".name") == ["HOST", "MILES", "FAIL", "SELF", "MOUSE"]
   expect tab.is_visible("This tree's past can't be shown.")
   expect not tab.is_visible("Look back") and tab.count(css(".row-link, .record")) == 0
 

@@ -1,8 +1,8 @@
 import json
 import test_tabs { css, open_tab, role, wait }
+import ./browsing { kites_drawn, open_with, text_of }
 import ./samples { after_its_wind, mouse_and_self }
 import ./tree { Tree }
-import ./visits { kites_drawn, open_with, text_of }
 
 with test_tabs
 

@@ -1,11 +1,11 @@
 import json
-import test_tabs { BrowserTab, css, open_blank_tab, wait }
+import test_tabs { BrowserTab, css }
 import ./backup
+import ./browsing { choose_file, open_on, open_with, text_of }
 import ./samples {
   Visits, as_first_released, chosen_word, five_kites, five_kites_edited, march, visited_on,
 }
 import ./tree { Tree }
-import ./visits { choose_file, open_with, text_of }
 
 fn records_in(tab: BrowserTab) -> List<Text> {
   tab.click("Album")
@@ -48,9 +48,7 @@ test "back on the date of a kite that beat the record, its note only says so if 
 
 test "a restored backup has its records and days, unless it was edited" with test_tabs {
   brought = each(five_kites(), as_first_released(five_kites()), five_kites_edited())
-  tab = open_blank_tab()
-  wait(24h * 19)
-  tab.visit("/")
+  tab = open_on(march(20))
   choose_file(tab, backup.write(brought))
   if brought == five_kites_edited() {
     expect text_of(tab, "#tally") == "3 kites, held by 3 knots" and records_in(tab) == []

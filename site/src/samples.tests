@@ -32,6 +32,13 @@ pub fn mouse_and_self() -> Tree {
   grown
 }
 
+// FAIL has just been flown, on RAIN. That night's wind will take MOUSE and SELF.
+pub fn fail_just_flown() -> Tree {
+  var grown = mouse_and_self()
+  grown.fly("FAIL")
+  grown
+}
+
 // What a page saves once it's been left open past the tree's day: the wind, but no later visit.
 pub fn after_its_wind(grown: Tree) -> Tree { visited(visited(grown, grown.today + 1), grown.today) }
 
@@ -95,6 +102,9 @@ pub fn five_kites_edited() -> Tree {
 pub fn clock_put_back() -> Tree {
   visited_on([(4, "MOUSE"), (5, "SELF"), (6, "FAIL"), (7, ""), (3, "THINE")])
 }
+
+// The first release wrote this. Visitors have such text in their browsers, so never edit it.
+pub const first_release_json: Str = embed "saves/first_release.json"
 
 // The first release didn't save `winds_before`.
 pub fn as_first_released(grown: Tree) -> Tree {

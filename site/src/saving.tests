@@ -3,22 +3,20 @@ import json
 import ./chain
 import ./knots { Knot, Pair }
 import ./picture { Picture }
-import ./samples { Visits, as_first_released, make_visit, march, mouse_and_self }
+import ./samples {
+  Visits, as_first_released, fail_just_flown, first_release_json, make_visit, march, mouse_and_self,
+}
 import ./tree { Tree }
 
-// The first release wrote this. Visitors have such text in their browsers, so never edit it.
-const first_release: Str = embed "saves/first_release.json"
-
 test "a save from the first release still reads, with its days away and its clock put back" {
-  var grown = mouse_and_self()
-  grown.fly("FAIL")
+  var grown = fail_just_flown()
   grown.visit(march(20))
   grown.visit(march(3))
   grown.fly("THINE")
   grown.visit(march(1))
   grown.fly("DEFINE")
   grown.visit(march(2))
-  expect json.try_decode<Tree>(first_release) == as_first_released(grown)
+  expect json.try_decode<Tree>(first_release_json) == as_first_released(grown)
 }
 
 test "the first release's kites have their winds counted, if no clock went back" (visits: Visits) {
@@ -65,7 +63,7 @@ test "a save is refused if a knot's pair is missing from either of its words" {
 }
 
 test "a save is refused if a tail isn't 3 to 7 capitals, even one that has blown away" {
-  saved: Text = each(json.encode(mouse_and_self()), first_release)
+  saved: Text = each(json.encode(mouse_and_self()), first_release_json)
   tail = each("", "SE", "SELFSAME", "SELf", "SE F", "SE@", "SE[", "SEÉ", "SELFÉÉÉÉÉÉAAAAAAA")
   expect json.try_decode<Tree>(saved.replace("SELF", tail)) is none
 }
@@ -86,15 +84,15 @@ test "a save is refused if a knot is doubled, doubled from its other end, or tie
 
 test "a save is refused if a wind blew twice, or one that never blew took a kite" {
   (sound, damaged) = each(("[20881,", "[20881,20881,"), (`"lost_on":20883`, `"lost_on":20884`))
-  expect first_release.contains(sound)
-  expect json.try_decode<Tree>(first_release.replace(sound, damaged)) is none
+  expect first_release_json.contains(sound)
+  expect json.try_decode<Tree>(first_release_json.replace(sound, damaged)) is none
 }
 
 test "a save with any one character changed is refused, or else can be drawn" {
   var accepted = 0
   for stray in "0149Ae".bytes {
-    for at in 0..first_release.size {
-      var damaged = concat([first_release])
+    for at in 0..first_release_json.size {
+      var damaged = concat([first_release_json])
       if damaged[at] == stray { continue }
       damaged[at] = stray
       grown = json.try_decode<Tree>(damaged.utf8_lossy()) else continue

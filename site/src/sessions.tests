@@ -3,10 +3,10 @@ import json
 import random
 import test_tabs { BrowserTab, css, open_tab, wait }
 import ./backup
+import ./browsing { album, back_up_from, fly, fly_mouse_and_self, restore_from_album }
 import ./dictionary
 import ./samples { Visit, chosen_word, make_visit, march }
 import ./tree { Tree }
-import ./visits { choose_file, fly, fly_mouse_and_self, last_download }
 
 with test_tabs
 
@@ -25,45 +25,40 @@ table Step  | weight: Size {
 
 data Session { tabs: List<BrowserTab>, today: Int = march(5), is_full: Bool = false }
 
-// An album is each kite's word and date, oldest first.
+// Kites are compared by their words and dates, oldest first.
 fn entry(word: Str, day: Int) -> Text { "{word} Mar {day - march(0)}, 2027" }
 
-fn album_in(tab: BrowserTab) -> List<Text> {
-  tab.click("Album")
-  rows = tab.texts(css("tbody tr"))
-  tab.click("Close the album")
-  rows.map(row => row.words().list()[..4].join(" ")).reversed()
+fn kites_listed(tab: BrowserTab) -> List<Text> {
+  album(tab).map(row => row.words().list()[..4].join(" ")).reversed()
 }
 
-fn album_of(tree: Tree?) -> List<Text> {
+fn kites_of(tree: Tree?) -> List<Text> {
   (tree else return []).kites.map(kite => entry(kite.word, kite.flown_on))
 }
 
-fn saved_album(tab: BrowserTab) -> List<Text> {
-  album_of(json.try_decode<Tree>(tab.stored(:unsent, "tree") else return []))
+fn kites_saved(tab: BrowserTab) -> List<Text> {
+  kites_of(json.try_decode<Tree>(tab.stored(:unsent, "tree") else return []))
 }
 
-// The album of the backup that the newest notice of a loss offers.
-fn album_offered(tab: BrowserTab) -> List<Text> {
-  tab.click(css(".loss:last-child button", text: "Save a backup"))
-  album_of(backup.read(last_download(tab)))
+// The kites of the backup that the newest notice of a loss offers.
+fn kites_offered(tab: BrowserTab) -> List<Text> {
+  kites_of(backup.read(back_up_from(tab, ".loss:last-child")))
 }
 
-fn without(album: [Text], others: [Text]) -> List<Text> {
-  album.filter(kite => not others.has(kite))
+fn without(kites: [Text], others: [Text]) -> List<Text> {
+  kites.filter(kite => not others.has(kite))
 }
 
 fn restore_larger_tree(tab: BrowserTab, choice: u8) {
   var grown = Tree(march(1))
-  for _ in 0..=album_in(tab).size { make_visit(edit grown, Visit { choice, gap: :next_day }) }
+  for _ in 0..=kites_listed(tab).size { make_visit(edit grown, Visit { choice, gap: :next_day }) }
 
-  tab.click("Album")
-  choose_file(tab, backup.write(grown))
+  restore_from_album(tab, backup.write(grown))
   if tab.is_visible("Replace my tree") { tab.click("Replace my tree") }
   for button in ["OK", "Close the album"] { tab.click(button) }
 }
 
-fn words_of(album: [Text]) -> Set<Text> { Set.of(album.map(kite => Text(kite.cut(' ').0))) }
+fn words_of(kites: [Text]) -> Set<Text> { Set.of(kites.map(kite => Text(kite.cut(' ').0))) }
 
 // Only a kite's word is in capitals.
 fn words_named(tab: BrowserTab, notice: Str) -> Set<Text> {
@@ -76,9 +71,9 @@ fn Session.take_step(edit self, step: Step, tab: BrowserTab, choice: u8) {
     // A word that catches on a branch can be flown on any tree.
     :fly => if tab.count(css(".tile")) > 0 and chosen_word(Tree(@today), choice) is some(word) {
       fly(tab, word)
-      album = album_in(tab)
-      expect album.has(entry(word, @today))
-      if not @is_full { expect saved_album(tab) == album }
+      kites = kites_listed(tab)
+      expect kites.has(entry(word, @today))
+      if not @is_full { expect kites_saved(tab) == kites }
     }
     :spell => if tab.count(css(".tile")) > 0 { tab.type("Today’s word", "a") }
     :reload => tab.reload()
@@ -107,14 +102,14 @@ test "in any session, each tab saves what it can, follows the save, and names ea
   steps = Step.all.flat_map(step => List.filled(step.weight, step))
   var dice = random.new(each(0..12))
   var session = Session { tabs: [fly_mouse_and_self(), open_tab("/")] }
-  var albums = session.tabs.map(tab => album_in(tab))
+  var albums = session.tabs.map(tab => kites_listed(tab))
   var given_up = List.filled(2, List<Text>())
   for _ in 0..30 {
     (step, actor) = (steps[dice.below(steps.size)], dice.below(2))
-    was_saved = saved_album(session.tabs[0])
+    was_saved = kites_saved(session.tabs[0])
     session.take_step(step, session.tabs[actor], u8(dice.below(256)))
 
-    saved = saved_album(session.tabs[0])
+    saved = kites_saved(session.tabs[0])
     agreed: List<Text> = if step == :restore and not session.is_full {
       without(albums[actor], saved)
     } else {
@@ -122,24 +117,24 @@ test "in any session, each tab saves what it can, follows the save, and names ea
     }
 
     for number, tab in session.tabs {
-      (was, album) = (copy albums[number], album_in(tab))
+      (was, kites) = (copy albums[number], kites_listed(tab))
       is_own_kite = step == :fly and number == actor
-      if was == was_saved and not is_own_kite and step != :damage { expect album == saved }
+      if was == was_saved and not is_own_kite and step != :damage { expect kites == saved }
 
-      unsaved = without(album, saved)
+      unsaved = without(kites, saved)
       expect words_named(tab, ".unsaved") == words_of(unsaved)
       expect tab.count(css(".unsaved button", text: "Save a backup")) == min(unsaved.size, 1)
 
-      dropped = without(was, album + agreed)
+      dropped = without(was, kites + agreed)
       if number == actor and step is :reload | :dismiss {
         given_up[number] = []
       } else {
-        given_up[number] = without(given_up[number], album) + dropped
-        if not dropped.is_empty() { expect album_offered(tab) == was }
+        given_up[number] = without(given_up[number], kites) + dropped
+        if not dropped.is_empty() { expect kites_offered(tab) == was }
       }
 
       expect words_named(tab, ".loss") == words_of(given_up[number])
-      albums[number] = album
+      albums[number] = kites
     }
   }
 }

@@ -137,13 +137,13 @@ fn model_night(take tails: List<ModelTail>, wind: u8) -> List<ModelTail> {
   staying
 }
 
-type Gap = Int where -2 <= it <= 4
+type DaysOn = Int where -2 <= it <= 4
 
-test "the tree matches a model through any visits" (visits: List<(Gap, u8)>) {
+test "the tree matches a model through any visits" (visits: List<(DaysOn, u8)>) {
   var tree = Tree(march(8)), flown = Set<Int>(), blown = Set<Int>()
   var model =
     "RAIN LEAF MOON LARK NEST".words().list().map(word => ModelTail { word, is_ribbon: true })
-  for (gap, choice) in visits {
+  for (days_on, choice) in visits {
     today = copy tree.today
     words = almanac.words_from(almanac.rack_on(today))
     tail = ModelTail { word: words[Int(choice) % words.size] }
@@ -154,8 +154,8 @@ test "the tree matches a model through any visits" (visits: List<(Gap, u8)>) {
       expect tree.refusal(tail.word) is not none
     }
 
-    tree.visit(today + gap)
-    if gap > 0 and blown.add(today) { model = model_night(model, almanac.wind_on(today)) }
+    tree.visit(today + days_on)
+    if days_on > 0 and blown.add(today) { model = model_night(model, almanac.wind_on(today)) }
     expect words_up(tree) == model[5..].map(staying => staying.word)
     expect ties(tree) == model_ties(model)
   }
