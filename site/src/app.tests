@@ -1,7 +1,7 @@
 import json
 import test_tabs { css, open_blank_tab, open_tab, role, wait }
 import ./browsing { come_back, fly, kites_drawn, open_on, open_with, text_of, travel_west }
-import ./samples { Visit, after_its_wind, lone_mouse, make_visit, march, mouse_and_self }
+import ./samples { Visit, lone_mouse, make_visit, march, mouse_and_self }
 import ./tree { Tree, visited }
 
 with test_tabs
@@ -32,41 +32,6 @@ test "a page that's left open counts as days away" {
   wait(48h)
   tab.reload()
   expect kites_drawn(tab) == ["MOUSE"]
-}
-
-test "a damaged save is reported, and isn't thrown away" {
-  sound = json.encode(mouse_and_self())
-  damaged: Text =
-    each("scribble", sound.replace("MOUSE", "ZZ"), sound.replace("SELF", "SELFÉÉÉÉÉÉAAAAAAA"))
-  tab = open_tab("/")
-  tab.store(:unsent, "tree", damaged)
-  tab.reload()
-  expect tab.has_text(role(:alert), "couldn't be read")
-  expect tab.stored(:unsent, "tree") == damaged
-  fly(tab, "fin")
-  expect tab.stored(:unsent, "tree.unread") == damaged
-}
-
-test "an open page that outlives its save doesn't call its tree a new one" {
-  tab = open_with(lone_mouse())
-  tab.store(:unsent, "tree", "scribble")
-  wait(24h)
-  expect kites_drawn(tab) == ["MOUSE"]
-  expect tab.has_text(role(:alert), "so this is the last copy that could be.")
-}
-
-test "however a save is damaged, it's set aside, and the page says which tree is left" {
-  tab = open_with(lone_mouse())
-  tab.store(:unsent, "tree", "scribble", is_heard: each(true, false))
-  if each(true, false) { tab.reload() }
-  if each(true, false) { wait(24h) }
-
-  // This is in both days' racks, and catches on LEAF.
-  fly(tab, "leaf")
-  left = if kites_drawn(tab).has("MOUSE") { "the last copy that could be" } else { "a new one" }
-  expect tab.texts(role(:alert))
-    == ["The tree that was saved in this browser couldn't be read, so this is {left}."]
-  expect tab.stored(:unsent, "tree.unread") == "scribble"
 }
 
 test "a first kite is flown, and is the only one until tomorrow" {
@@ -127,46 +92,6 @@ test "hints spell a word that can be flown, a letter at a time" {
   expect tab.value("Today’s word").size == 1
   for _ in 0..8 { tab.click("Hint") }
   expect tab.is_enabled("Fly this kite")
-}
-
-test "two tabs share one kite and one wind" {
-  set_time_limit(120s)
-  first = open_with(lone_mouse())
-  second = open_tab("/")
-  second.type("Today’s word", "seal")
-  fly(first, "self")
-  expect kites_drawn(second) == ["MOUSE", "SELF"] and second.count(css(".tile")) == 0
-
-  wait(24h)
-  second.reload()
-  expect kites_drawn(first) == ["MOUSE", "SELF"] and kites_drawn(second) == ["MOUSE", "SELF"]
-}
-
-test "a tab that missed another's kite can't fly a second" {
-  tab = open_with(lone_mouse())
-  var elsewhere = lone_mouse()
-  elsewhere.fly("SELF")
-  tab.store(:unsent, "tree", json.encode(elsewhere), is_heard: false)
-  fly(tab, "seal")
-  expect kites_drawn(tab) == ["MOUSE", "SELF"]
-}
-
-test "a tab that missed another's kite keeps it when it shows the next day" {
-  tab = open_with(lone_mouse())
-  var elsewhere = lone_mouse()
-  elsewhere.fly("SELF")
-  tab.store(:unsent, "tree", json.encode(elsewhere), is_heard: false)
-  wait(24h)
-  expect kites_drawn(tab) == ["MOUSE", "SELF"]
-  expect tab.stored(:unsent, "tree") == json.encode(after_its_wind(elsewhere))
-}
-
-test "a kite that can't be saved is reported, and leaves the last save whole" {
-  tab = open_with(lone_mouse())
-  tab.set_storage_full(true)
-  fly(tab, "seal")
-  expect tab.has_text(role(:alert), "couldn't be saved")
-  expect tab.stored(:unsent, "tree") == json.encode(lone_mouse())
 }
 
 test "a word that's spelled before midnight can't be flown after it" {

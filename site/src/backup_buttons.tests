@@ -2,23 +2,18 @@ import json
 import test_tabs { BrowserTab, css, open_tab, role, wait }
 import ./browsing {
   album, back_up, choose_file, come_back, fly, kites_drawn, open_on, open_with, question, reports,
-  restore_from_album, text_of,
+  restore_from_album, text_of, too_few,
 }
 import ./samples {
-  Visit, after_its_wind, as_first_released, done_after_its_wind, fail_just_flown, lone_mouse,
-  make_visit, march, mouse_and_self, self_just_flown, visited_on,
+  Visit, after_its_wind, as_first_released, done_after_its_wind, lone_mouse, make_visit, march,
+  mouse_and_self, self_just_flown, visited_on,
 }
 import ./tree { Tree, visited }
 
 with test_tabs
 
 const unreadable = "That file isn't a backup that can be read."
-const unsaved = "The backup couldn't be saved in this browser, so your tree is as it was."
 const restored_two = "Your tree was restored. Its album has 2 kites."
-
-fn too_few(in_backup: Int, in_album: Int) -> Text {
-  "The backup has {in_backup} kites, and this album has {in_album}. A backup is only restored if it has more."
-}
 
 // What the open album and the page behind it show, once SELF's day is restored on March 20.
 fn expect_self_restored_on_the_20th(tab: BrowserTab) {
@@ -44,13 +39,6 @@ test "a backup has no draft, and leaves it to be flown" {
   tab.type("Today’s word", "fail")
   expect backup.read(back_up(tab)) == mouse_and_self()
   expect tab.value("Today’s word") == "FAIL"
-}
-
-test "a backup has a kite that the browser had no room for" {
-  tab = open_with(lone_mouse())
-  tab.set_storage_full(true)
-  fly(tab, "self")
-  expect backup.read(back_up(tab)) == self_just_flown()
 }
 
 test "only the visitor's own album says where the tree is kept, and offers backups" {
@@ -125,21 +113,6 @@ test "the page asks before it drops a kite, and the same file can be chosen agai
   expect_self_restored_on_the_20th(tab)
 }
 
-test "a kite that another tab flies while the page is asking can get the backup refused" {
-  tab = open_on(march(20))
-  fly(tab, "host")
-  restore_from_album(tab, backup.write(self_just_flown()))
-  wait(24h)
-  other = open_tab("/")
-  for _ in 0..7 { other.click("Hint") }
-  other.click("Fly this kite")
-  saved = other.stored(:unsent, "tree")
-
-  tab.click("Replace my tree")
-  expect reports(tab) == [too_few(2, 2)] and tab.stored(:unsent, "tree") == saved
-  expect album(tab, cells: ".name").size == 2 and kites_drawn(tab) == kites_drawn(other)
-}
-
 test "a file that isn't a sound backup is refused, and changes nothing" {
   set_time_limit(120s)
   tab = open_on(march(5))
@@ -159,20 +132,6 @@ test "a file that isn't a sound backup is refused, and changes nothing" {
     expect reports(tab) == [unreadable] and tab.stored(:unsent, "tree") == saved
     tab.click("OK")
   }
-}
-
-test "a backup that can't be saved changes nothing, then or at the next save" {
-  tab = open_on(march(5))
-  tab.set_storage_full(true)
-  restore_from_album(tab, backup.write(self_just_flown()))
-  expect reports(tab) == [unsaved] and kites_drawn(tab) == []
-  expect tab.stored(:unsent, "tree") == json.encode(Tree(march(5)))
-
-  tab.set_storage_full(false)
-  tab.click("Close the album")
-  fly(tab, "leaf")
-  tab.reload()
-  expect kites_drawn(tab) == ["LEAF"]
 }
 
 test "a lost tree is restored from beside the welcome, with that day's kite still flown" {
@@ -220,66 +179,6 @@ test "a restore can be asked for, agreed to and acknowledged by keyboard, on a s
   expect reports(tab) == []
 }
 
-// A tree on March 6 that shares no kite with the backups.
-fn other_tree(kites: Int) -> Text {
-  var grown = Tree(march(1))
-  for choice in 0..kites {
-    make_visit(edit grown, Visit { choice: u8(choice), gap: :next_day })
-  }
-
-  grown.visit(march(6))
-  json.encode(grown)
-}
-
-test "a tab that missed another's kites judges by the newest save" {
-  tab = open_on(march(6))
-  tab.store(:unsent, "tree", other_tree(3), is_heard: false)
-  choose_file(tab, backup.write(fail_just_flown()))
-  expect reports(tab) == [too_few(3, 3)] and tab.stored(:unsent, "tree") == other_tree(3)
-}
-
-test "agreeing to drop one kite drops no other, so the page asks again" {
-  tab = open_on(march(6))
-  fly(tab, "leaf")
-  restore_from_album(tab, backup.write(fail_just_flown()))
-  tab.store(:unsent, "tree", other_tree(2), is_heard: each(true, false))
-  tab.click("Replace my tree")
-  expect question(tab)
-    .starts_with("The backup has 3 kites, and this album has 2. Of yours, 2 would")
-  expect tab.stored(:unsent, "tree") == other_tree(2)
-  tab.click("Replace my tree")
-  expect kites_drawn(tab) == ["MOUSE", "SELF", "FAIL"]
-}
-
-test "a kite that couldn't be saved isn't dropped unasked, and doesn't hold up a restore" {
-  tab = open_on(march(6))
-  tab.set_storage_full(true)
-  fly(tab, "leaf")
-  restore_from_album(tab, backup.write(fail_just_flown()))
-  expect question(tab).ends_with("1 would be dropped: LEAF.")
-  tab.click("Replace my tree")
-  expect reports(tab) == [unsaved] and kites_drawn(tab) == ["LEAF"]
-
-  tab.set_storage_full(false)
-  choose_file(tab, backup.write(fail_just_flown()))
-  tab.click("Replace my tree")
-  for _ in 0..2 {
-    expect kites_drawn(tab) == ["MOUSE", "SELF", "FAIL"] and tab.count(role(:alert)) == 0
-    tab.reload()
-  }
-}
-
-test "a tab whose own save failed still judges by another tab's save" {
-  tab = open_on(march(6))
-  tab.set_storage_full(true)
-  fly(tab, "leaf")
-  tab.set_storage_full(false)
-  restore_from_album(tab, backup.write(fail_just_flown()))
-  tab.store(:unsent, "tree", other_tree(3))
-  tab.click("Replace my tree")
-  expect reports(tab) == [too_few(3, 3)] and tab.stored(:unsent, "tree") == other_tree(3)
-}
-
 test "a restore visits the date on which it's agreed to, and a canceled one visits none" {
   tab = open_on(march(20))
   fly(tab, "host")
@@ -293,47 +192,6 @@ test "a restore visits the date on which it's agreed to, and a canceled one visi
     tab.click("Replace my tree")
     expect text_of(tab, "#day") == "Sunday, March 21, 2027" and tab.count(css(".tile")) == 9
   }
-}
-
-test "other tabs follow a restore, and the practice tree is left alone" {
-  tab = open_on(march(6))
-  other = open_tab("/")
-  for button in ["Practice", "My tree"] { other.click(button) }
-  other.type("Today’s word", "leaf")
-  practice = tab.stored(:local, "practice") else panic("no practice tree was saved")
-
-  choose_file(tab, backup.write(self_just_flown()))
-  expect kites_drawn(other) == ["MOUSE", "SELF"] and other.value("Today’s word") == ""
-  fly(other, "fail")
-  expect kites_drawn(tab) == ["MOUSE", "SELF", "FAIL"]
-    and tab.stored(:local, "practice") == practice
-}
-
-test "a restore sets a damaged save aside, and takes its notice from every tab" {
-  tab = open_on(march(5))
-  tab.store(:unsent, "tree", "scribble")
-  tab.reload()
-  other = open_tab("/")
-
-  tab.set_storage_full(true)
-  choose_file(tab, backup.write(self_just_flown()))
-  expect reports(tab) == [unsaved] and tab.stored(:unsent, "tree") == "scribble"
-  for page in [tab, other] { expect page.has_text(role(:alert), "couldn't be read") }
-
-  tab.set_storage_full(false)
-  choose_file(tab, backup.write(self_just_flown()))
-  expect tab.stored(:unsent, "tree.unread") == "scribble"
-  for page in [tab, other] {
-    expect kites_drawn(page) == ["MOUSE", "SELF"] and page.count(role(:alert)) == 0
-  }
-}
-
-test "another tab's kite doesn't take the notice of a damaged save away" {
-  tab = open_on(march(5))
-  tab.store(:unsent, "tree", "scribble")
-  tab.reload()
-  fly(open_tab("/"), "leaf")
-  expect kites_drawn(tab) == ["LEAF"] and tab.has_text(role(:alert), "couldn't be read")
 }
 
 test "a tree of five years comes back in another browser just as it was" {
@@ -370,15 +228,6 @@ test "a backup whose dates are at either end of the calendar is restored and sho
   restore_from_album(tab, backup.write(self_just_flown()).replace("{march(5)}", "{day}"))
   expect reports(tab) == [restored_two] and text_of(tab, "#day") == "Friday, March 5, 2027"
   expect album(tab, cells: ".name") == ["SELF", "MOUSE"] and tab.count(role(:alert)) == 0
-}
-
-test "an open page's last copy of a damaged save isn't given up for an older backup" {
-  tab = open_with(mouse_and_self())
-  fly(tab, "fail")
-  tab.store(:unsent, "tree", "scribble", is_heard: each(true, false))
-  restore_from_album(tab, backup.write(self_just_flown()))
-  expect reports(tab) == [too_few(2, 3)] and kites_drawn(tab) == ["MOUSE", "SELF", "FAIL"]
-  expect tab.stored(:unsent, "tree") == "scribble"
 }
 
 test "a restore saves the order of the first release's kites" {

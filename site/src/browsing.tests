@@ -142,3 +142,16 @@ pub fn question(tab: BrowserTab) -> Text { text_of(tab, "dialog.confirm h2 + p")
 
 // What the page says of how a restore went.
 pub fn reports(tab: BrowserTab) -> List<Text> { tab.texts(css(".toast > :first-child")) }
+
+pub fn too_few(in_backup: Int, in_album: Int) -> Text {
+  "The backup has {in_backup} kites, and this album has {in_album}. A backup is only restored if it has more."
+}
+
+pub fn no_room_to_restore() -> Text {
+  "The backup couldn't be saved in this browser, so your tree is as it was."
+}
+
+// The notice of kites that were given up, where `subject` is such as "FAIL is".
+pub fn given_up(subject: Str) -> Text {
+  "{subject} no longer in the album, since another tab saved a different tree."
+}

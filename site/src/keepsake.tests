@@ -43,27 +43,6 @@ test "an earlier release's tree is carried over once, and is left as it was" wit
   expect tab.stored(:local, "tree") == earlier
 }
 
-test "an earlier release's damaged save is reported once, and is left as it was" with test_tabs {
-  tab = open_on(march(5), saved: "scribble")
-  expect tab.has_text(role(:alert), "so this is a new one.")
-  browsing.fly(tab, "leaf")
-  tab.reload()
-  expect kites_drawn(tab) == ["LEAF"] and tab.count(role(:alert)) == 0
-  expect tab.stored(:local, "tree") == "scribble"
-}
-
-test "if the save is damaged later, the earlier release's tree is the last copy" with test_tabs {
-  tab = open_on(march(5), saved: json.encode(lone_mouse()))
-  tab.store(:unsent, "tree", "scribble")
-  tab.reload()
-  expect kites_drawn(tab) == ["MOUSE"] and tab.has_text(role(:alert), "the last copy")
-}
-
-test "an earlier release's tree is still shown if there's no room to carry it over" with test_tabs {
-  tab = open_on(march(5), saved: json.encode(lone_mouse()), is_full: true)
-  expect kites_drawn(tab) == ["MOUSE"] and tab.has_text(role(:alert), "couldn't be saved")
-}
-
 test "the order of the first release's kites is saved with the first change" with test_tabs {
   grown = done_after_its_wind()
   tab = open_with(as_first_released(grown))

@@ -1,9 +1,9 @@
 // A page that's left open while the date changes. A page test's clock can't be put back, so that's
 // in test/clock_put_back.py.
 import json
-import test_tabs { css, open_tab, role, wait }
+import test_tabs { css, wait }
 import ./browsing {
-  album, come_back, expect_march_6, fly, kites_drawn, open_day, open_late, text_of, title_and_tally,
+  album, come_back, expect_march_6, fly, open_day, open_late, text_of, title_and_tally,
   wait_for_a_minute_past_midnight,
 }
 import ./samples {
@@ -121,72 +121,6 @@ test "a hidden tab shows the new day, and its wind, as soon as it's brought forw
   tab.show()
   expect_march_6(tab)
   expect text_of(tab, ".gust text") == "CCCCCCCCC"
-}
-
-test "two open tabs both show the new day, and share its wind and its kite" {
-  first = open_late(self_just_flown())
-  second = open_tab("/")
-  wait_for_a_minute_past_midnight()
-  for tab in [first, second] { expect_march_6(tab) }
-  second.type("Today’s word", "fair")
-  fly(first, "fail")
-  expect second.is_visible("FAIL is in the tree.") and second.count(css(".tile")) == 0
-  for tab in [first, second] {
-    expect album(tab) == [
-      "FAIL Mar 6, 2027 In the tree 0",
-      "SELF Mar 5, 2027 In the tree 1",
-      "MOUSE Mar 4, 2027 In the tree 2",
-    ]
-  }
-}
-
-test "a tab follows at once when another is the first to see the new day" {
-  tab = open_late(self_just_flown())
-  wait(11s)
-  _ = open_tab("/")
-  expect_march_6(tab)
-}
-
-test "a kite is flown on the date on show, though a tab on another date saved last" {
-  tab = open_late(lone_mouse())
-  tab.type("Today’s word", "leaf")
-  tab.store(:unsent, "tree", json.encode(visited(lone_mouse(), march(6))), is_heard: false)
-  tab.click("Fly this kite")
-  expect text_of(tab, "#day") == "Friday, March 5, 2027"
-  expect album(tab) == ["LEAF Mar 5, 2027 In the tree 0", "MOUSE Mar 4, 2027 In the tree 2"]
-}
-
-test "a tab that slept through another's visit shows the newest tree on the new day" {
-  set_time_limit(120s)
-  tab = open_late(self_just_flown())
-  wait_for_a_minute_past_midnight()
-  var elsewhere = visited(self_just_flown(), march(6))
-  elsewhere.fly("FAIL")
-  tab.store(:unsent, "tree", json.encode(elsewhere), is_heard: false)
-  wait(24h)
-  expect kites_drawn(tab) == ["FAIL"]
-}
-
-test "a tab whose save failed shows the new day, without replacing another tab's tree" {
-  tab = open_late(lone_mouse())
-  tab.set_storage_full(true)
-  fly(tab, "self")
-  tab.set_storage_full(false)
-  var elsewhere = lone_mouse()
-  elsewhere.fly("SEAL")
-  tab.store(:unsent, "tree", json.encode(elsewhere))
-  wait_for_a_minute_past_midnight()
-  expect title_and_tally(tab) == "Saturday, March 6, 2027: 2 kites, held by 3 knots"
-  expect kites_drawn(tab) == ["MOUSE", "SEAL"]
-  expect tab.stored(:unsent, "tree") == json.encode(after_its_wind(elsewhere))
-}
-
-test "the new day is shown even if there's no room to save its wind" {
-  tab = open_late(self_just_flown())
-  tab.set_storage_full(true)
-  wait_for_a_minute_past_midnight()
-  expect_march_6(tab)
-  expect tab.has_text(role(:alert), "couldn't be saved")
 }
 
 test "a first release's tree has its order saved with the wind that an open page brings" {

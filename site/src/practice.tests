@@ -1,5 +1,5 @@
 import json
-import test_tabs { css, open_tab, role, wait }
+import test_tabs { css, open_tab, wait }
 import ./browsing { kites_drawn, open_with, text_of }
 import ./samples { after_its_wind, mouse_and_self }
 import ./tree { Tree }
@@ -57,17 +57,4 @@ test "a damaged practice tree is planted again, even if it's only dated at the c
   for button in ["Practice", "Next day"] { tab.click(button) }
   expect text_of(tab, "#day") == "Saturday, practice day 13"
   expect tab.stored(:unsent, "tree") == json.encode(mouse_and_self())
-}
-
-test "once there's room, a tab saves its practice again, though another has saved since" {
-  tab = open_tab("/")
-  tab.click("Practice")
-  tab.set_storage_full(true)
-  tab.click("Next day")
-  tab.set_storage_full(false)
-  other = open_tab("/")
-  for button in ["Practice", "Grow a week"] { other.click(button) }
-
-  tab.click("Next day")
-  expect text_of(other, "#day") == text_of(tab, "#day") and tab.count(role(:alert)) == 0
 }

@@ -98,6 +98,17 @@ pub fn five_kites_edited() -> Tree {
   Tree.from_stand_in(saved) else panic("the tree was refused")
 }
 
+// A tree on March 6 that shares no kite with those above.
+pub fn other_tree(kites: Int) -> Tree {
+  var grown = Tree(march(1))
+  for choice in 0..kites {
+    make_visit(edit grown, Visit { choice: u8(choice), gap: :next_day })
+  }
+
+  grown.visit(march(6))
+  grown
+}
+
 // THINE was flown last, once the clock had been put back from March 7 to March 3.
 pub fn clock_put_back() -> Tree {
   visited_on([(4, "MOUSE"), (5, "SELF"), (6, "FAIL"), (7, ""), (3, "THINE")])
