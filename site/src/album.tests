@@ -1,5 +1,5 @@
 import test_tabs { css, open_tab, role, wait }
-import ./browsing { album, come_back, fly, open_with, travel_west }
+import ./browsing { album, come_back, fly, open_late, open_with, travel_west }
 import ./samples { Visit, lone_mouse, make_visit, march, mouse_and_self }
 
 with test_tabs
@@ -105,4 +105,17 @@ test "each column sorts by its value, over a year of visits, with the kites that
     tab.click(heading)
     expect album(tab, cells: ".name") == kites.map(kite => kite.word)
   }
+}
+
+test "a picture that's saved while the wind is still on show has no kite that it took" {
+  set_time_limit(120s)
+  tab = open_late(mouse_and_self())
+  fly(tab, "fail")
+  tab.click("Album")
+  wait(31s)
+  expect tab.count(css(".leaving")) == 2
+  tab.click("Save a picture")
+  picture = tab.downloads()[0].text()
+  expect ["MOUSE", "SELF", "FAIL"].filter(word => picture.contains(">{word}<")) == ["FAIL"]
+  expect not picture.contains("gust")
 }

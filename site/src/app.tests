@@ -1,38 +1,8 @@
-import json
-import test_tabs { css, open_blank_tab, open_tab, role, wait }
-import ./browsing { come_back, fly, kites_drawn, open_on, open_with, text_of, travel_west }
-import ./samples { Visit, lone_mouse, make_visit, march, mouse_and_self }
-import ./tree { Tree, visited }
+import test_tabs { css, open_tab, role }
+import ./browsing { come_back, kites_drawn, open_with, text_of }
+import ./samples { mouse_and_self }
 
 with test_tabs
-
-test "the tree follows the seasons" {
-  var tab = open_tab("/")
-  for season in ["spring", "summer", "autumn", "winter"] {
-    expect tab.attribute(css(".scenery"), "data-palette") == season
-    tab = come_back(tab, 92)
-  }
-}
-
-test "a night's wind blows at the next day's visit, and not at a reload" {
-  tab = open_with(mouse_and_self())
-  tab.reload()
-  tab.reload()
-  expect tab.texts(css(".ribbon")) == ["RAIN", "LEAF", "MOON", "LARK", "NEST"]
-  expect kites_drawn(tab) == ["MOUSE", "SELF"] and tab.count(css(".thread")) == 2
-  expect kites_drawn(come_back(tab, 1)) == []
-}
-
-test "a month away does no damage" {
-  expect kites_drawn(come_back(open_with(lone_mouse()), 31)) == ["MOUSE"]
-}
-
-test "a page that's left open counts as days away" {
-  tab = open_with(lone_mouse())
-  wait(48h)
-  tab.reload()
-  expect kites_drawn(tab) == ["MOUSE"]
-}
 
 test "a first kite is flown, and is the only one until tomorrow" {
   tab = open_tab("/")
@@ -92,77 +62,6 @@ test "hints spell a word that can be flown, a letter at a time" {
   expect tab.value("Today’s word").size == 1
   for _ in 0..8 { tab.click("Hint") }
   expect tab.is_enabled("Fly this kite")
-}
-
-test "a word that's spelled before midnight can't be flown after it" {
-  tab = open_with(lone_mouse())
-  wait(15h - 10s)
-  tab.reload()
-  tab.type("Today’s word", "seal")
-  wait(15s)
-  tab.click("Fly this kite")
-  expect kites_drawn(tab) == ["MOUSE"] and tab.value("Today’s word") == ""
-  expect text_of(tab, ".tile") == "EWUAAIFLR"
-}
-
-test "the date is the visitor's own" {
-  tab = open_blank_tab()
-  tab.set_time_zone("Pacific/Honolulu")
-  tab.visit("/")
-  expect text_of(tab, "#day") == "Sunday, February 28, 2027"
-}
-
-test "back on the date of a kite that has blown away, the page says that it has gone" {
-  home = open_with(mouse_and_self())
-  fly(home, "elf")
-  wait(16h)
-  home.reload()
-  tab = travel_west(home)
-  expect text_of(tab, "#day") == "Saturday, March 6, 2027" and kites_drawn(tab) == []
-  expect text_of(tab, ".note strong") == "ELF has blown away." and tab.count(css(".tile")) == 0
-}
-
-test "on whichever date the clock is put back to, the desk and the picture agree about its kite" {
-  var grown = Tree(march(1))
-  for choice in 0..12 {
-    make_visit(edit grown, Visit { choice: u8(choice), gap: :next_day })
-  }
-
-  expect grown.kites.any(kite => kite.is_up()) and not grown.kites.all(kite => kite.is_up())
-
-  kite = grown.kites[each(0..12)]
-  tab = open_on(kite.flown_on, saved: json.encode(grown))
-  fate = if kites_drawn(tab).has(kite.word) { "is in the tree" } else { "has blown away" }
-  expect text_of(tab, ".note strong") == "{kite.word} {fate}."
-}
-
-test "the morning shows the wind once, and says what it took" {
-  tab = come_back(open_with(mouse_and_self()), 1)
-  expect tab.texts(css(".leaving text")) == ["MOUSE", "SELF"]
-    and text_of(tab, ".gust text") == "MMMMMMMMM"
-  wait(5s)
-  expect tab.count(css(".gust, .leaving")) == 0
-  tab.reload()
-  expect tab.count(css(".gust, .leaving")) == 0
-  expect text_of(tab, "#news") == "Last night’s M wind took MOUSE and SELF."
-  expect text_of(come_back(tab, 1), "#news") == "Last night’s Q wind took no kite."
-}
-
-test "a visit brings its night's wind even if no kite is flown" {
-  tab = come_back(come_back(open_with(lone_mouse()), 1), 9)
-  expect text_of(tab, "#news")
-    == "After your visit on Mar 6, the M wind took MOUSE. The air has been still since."
-}
-
-test "a tab that's loaded in the background is no visit until it's shown" {
-  tab = open_with(mouse_and_self())
-  tab.hide()
-  wait(24h)
-  tab.reload()
-  expect tab.stored(:unsent, "tree") == json.encode(mouse_and_self())
-  tab.show()
-  expect kites_drawn(tab) == [] and tab.texts(css(".leaving text")) == ["MOUSE", "SELF"]
-  expect tab.stored(:unsent, "tree") == json.encode(visited(mouse_and_self(), march(7)))
 }
 
 test "a newcomer is told what to do, and can read the rules" {

@@ -5,8 +5,7 @@ import ./browsing {
   restore_from_album, text_of, too_few,
 }
 import ./samples {
-  Visit, after_its_wind, as_first_released, done_after_its_wind, lone_mouse, make_visit, march,
-  mouse_and_self, self_just_flown, visited_on,
+  Visit, after_its_wind, lone_mouse, make_visit, march, mouse_and_self, self_just_flown, visited_on,
 }
 import ./tree { Tree, visited }
 
@@ -228,10 +227,4 @@ test "a backup whose dates are at either end of the calendar is restored and sho
   restore_from_album(tab, backup.write(self_just_flown()).replace("{march(5)}", "{day}"))
   expect reports(tab) == [restored_two] and text_of(tab, "#day") == "Friday, March 5, 2027"
   expect album(tab, cells: ".name") == ["SELF", "MOUSE"] and tab.count(role(:alert)) == 0
-}
-
-test "a restore saves the order of the first release's kites" {
-  tab = open_on(march(5))
-  choose_file(tab, backup.write(as_first_released(done_after_its_wind())))
-  expect tab.stored(:unsent, "tree") == json.encode(visited(done_after_its_wind(), march(5)))
 }

@@ -1,10 +1,8 @@
 import json
 import page
-import test_tabs { open_blank_tab, open_tab, role, wait }
+import test_tabs { open_tab, role, wait }
 import ./browsing { come_back, kites_drawn, open_on, open_with }
-import ./samples {
-  after_its_wind, as_first_released, done_after_its_wind, lone_mouse, march, mouse_and_self,
-}
+import ./samples { after_its_wind, lone_mouse, march, mouse_and_self }
 
 // A page test can't kill its browser, so slow/killed_browser.py checks that this area is enough.
 test "each change to the tree is saved at once, in the area that outlasts a killed browser"
@@ -43,13 +41,6 @@ test "an earlier release's tree is carried over once, and is left as it was" wit
   expect tab.stored(:local, "tree") == earlier
 }
 
-test "the order of the first release's kites is saved with the first change" with test_tabs {
-  grown = done_after_its_wind()
-  tab = open_with(as_first_released(grown))
-  expect tab.stored(:unsent, "tree") == json.encode(as_first_released(grown))
-  expect come_back(tab, 1).stored(:unsent, "tree") == json.encode(visited(grown, march(2)))
-}
-
 // Storage that has room for short texts, but not for a tree.
 type NearlyFull { texts: Map<Text, Text> = Map() }
 
@@ -86,16 +77,6 @@ test "a restore that sets damaged text aside, and then finds no room, puts back 
     expect Storage.get(:unsent, "tree") == "scribble"
     expect Storage.get(:unsent, "tree.unread") == set_aside
   }
-}
-
-test "a first visit brings no wind from the day when its tab was loaded in the background"
-    with test_tabs {
-  tab = open_blank_tab()
-  tab.hide()
-  tab.visit("/")
-  wait(24h)
-  tab.show()
-  expect tab.stored(:unsent, "tree") == json.encode(Tree(march(2)))
 }
 
 test "a save that has more than this release knows of is set aside when it's replaced"

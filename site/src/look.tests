@@ -2,10 +2,10 @@ import json
 import test_tabs { BrowserTab, css, open_tab, wait }
 import ./backup
 import ./browsing {
-  fly, kites_drawn, look_back, open_day, open_on, open_with, restore_from_album, text_of,
-  title_and_tally,
+  expect_march_6, fly, kites_drawn, look_back, open_day, open_late, open_on, open_with,
+  restore_from_album, text_of, title_and_tally, wait_for_a_minute_past_midnight,
 }
-import ./samples { after_its_wind, five_kites, march, mouse_and_self }
+import ./samples { after_its_wind, five_kites, march, mouse_and_self, self_just_flown }
 import ./tree { visited }
 
 with test_tabs
@@ -164,4 +164,13 @@ test "the past can be seen by keyboard alone, on a small phone" {
 
   for key in ["shift+tab", "enter"] { tab.press(key) }
   expect not is_looking(tab) and tab.is_focused(css(".desk"))
+}
+
+test "a past day stays on show over midnight" {
+  tab = open_late(self_just_flown())
+  open_day(tab, "MOUSE")
+  wait_for_a_minute_past_midnight()
+  expect title_and_tally(tab) == "Thursday, March 4, 2027: 1 kite, held by 1 knot"
+  tab.click("Back to today")
+  expect_march_6(tab)
 }

@@ -1,9 +1,15 @@
 import json
+import test_tabs
+import ./backup
+import ./browsing {
+  choose_file, come_back, open_late, open_on, open_with, wait_for_a_minute_past_midnight,
+}
 import ./past { Past }
 import ./samples {
-  Gap, Visit, Visits, as_first_released, clock_put_back, done_after_its_wind, first_release_json,
-  five_kites, five_kites_edited, make_visit, march, visited_on,
+  Gap, Visit, Visits, after_its_wind, as_first_released, clock_put_back, done_after_its_wind,
+  first_release_json, five_kites, five_kites_edited, make_visit, march, mouse_and_self, visited_on,
 }
+import ./tree { visited }
 
 test "the order is exact if the clock never went back" (visits: Visits) {
   var grown = Tree(march(8))
@@ -62,4 +68,36 @@ test "the first release's own save, whose clock went back twice, gets its order"
 test "a tree that no order leads to is left as it was" {
   earlier = as_first_released(five_kites_edited())
   expect filled_in(earlier) == earlier and Past.of(earlier) is none
+}
+
+test "the first release's kites have their winds counted, if no clock went back" (visits: Visits) {
+  var grown = mouse_and_self()
+  for visit in visits {
+    if visit.gap.days >= 0 { make_visit(edit grown, visit) }
+  }
+
+  earlier = as_first_released(grown)
+  expect earlier.kites.map(kite => earlier.winds_weathered(kite))
+    == grown.kites.map(kite => grown.winds_weathered(kite))
+}
+
+test "the order of the first release's kites is saved with the first change" with test_tabs {
+  grown = done_after_its_wind()
+  tab = open_with(as_first_released(grown))
+  expect tab.stored(:unsent, "tree") == json.encode(as_first_released(grown))
+  expect come_back(tab, 1).stored(:unsent, "tree") == json.encode(visited(grown, march(2)))
+}
+
+test "a first release's tree has its order saved with the wind that an open page brings"
+    with test_tabs {
+  grown = visited(done_after_its_wind(), march(2))
+  tab = open_late(as_first_released(grown))
+  wait_for_a_minute_past_midnight()
+  expect tab.stored(:unsent, "tree") == json.encode(after_its_wind(grown))
+}
+
+test "a restore saves the order of the first release's kites" with test_tabs {
+  tab = open_on(march(5))
+  choose_file(tab, backup.write(as_first_released(done_after_its_wind())))
+  expect tab.stored(:unsent, "tree") == json.encode(visited(done_after_its_wind(), march(5)))
 }

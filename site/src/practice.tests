@@ -1,7 +1,9 @@
 import json
 import test_tabs { css, open_tab, wait }
-import ./browsing { kites_drawn, open_with, text_of }
-import ./samples { after_its_wind, mouse_and_self }
+import ./browsing {
+  expect_march_6, kites_drawn, open_late, open_with, text_of, wait_for_a_minute_past_midnight,
+}
+import ./samples { after_its_wind, mouse_and_self, self_just_flown }
 import ./tree { Tree }
 
 with test_tabs
@@ -57,4 +59,15 @@ test "a damaged practice tree is planted again, even if it's only dated at the c
   for button in ["Practice", "Next day"] { tab.click(button) }
   expect text_of(tab, "#day") == "Saturday, practice day 13"
   expect tab.stored(:unsent, "tree") == json.encode(mouse_and_self())
+}
+
+test "Practice keeps its day and draft over midnight" {
+  tab = open_late(self_just_flown())
+  tab.click("Practice")
+  for _ in 0..7 { tab.click("Hint") }
+  (screen, word) = (tab.screen(), tab.value("Today’s word"))
+  wait_for_a_minute_past_midnight()
+  expect tab.screen() == screen and tab.value("Today’s word") == word and word.size >= 3
+  tab.click("My tree")
+  expect_march_6(tab)
 }

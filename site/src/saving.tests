@@ -19,17 +19,6 @@ test "a save from the first release still reads, with its days away and its cloc
   expect json.try_decode<Tree>(first_release_json) == as_first_released(grown)
 }
 
-test "the first release's kites have their winds counted, if no clock went back" (visits: Visits) {
-  var grown = mouse_and_self()
-  for visit in visits {
-    if visit.gap.days >= 0 { make_visit(edit grown, visit) }
-  }
-
-  earlier = as_first_released(grown)
-  expect earlier.kites.map(kite => earlier.winds_weathered(kite))
-    == grown.kites.map(kite => grown.winds_weathered(kite))
-}
-
 test "a tree reads back as itself after any visits" (visits: Visits) {
   var grown = mouse_and_self()
   for visit in visits {
