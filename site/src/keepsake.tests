@@ -1,3 +1,4 @@
+// When and where the visitor's tree is saved, and what becomes of another release's save.
 import json
 import page
 import test_tabs { open_tab, role, wait }
