@@ -39,6 +39,17 @@ pub fn fly_mouse_and_self() -> BrowserTab {
   tab
 }
 
+// Plays the visits of `samples.five_kites`, and leaves the page open on March 20.
+pub fn fly_five_kites() -> BrowserTab {
+  var tab = fly_mouse_and_self()
+  for (days, word) in [(1, "fail"), (1, "miles"), (3, ""), (10, "host")] {
+    tab = come_back(tab, days)
+    if not word.is_empty() { fly(tab, word) }
+  }
+
+  tab
+}
+
 pub fn come_back(tab: BrowserTab, days: Int) -> BrowserTab {
   tab.close()
   wait(24h * days)

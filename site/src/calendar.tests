@@ -3,8 +3,8 @@
 import json
 import test_tabs { css, open_blank_tab, open_tab, wait }
 import ./browsing {
-  album, come_back, expect_march_6, fly, kites_drawn, open_late, open_on, open_with, text_of,
-  title_and_tally, travel_west, wait_for_a_minute_past_midnight,
+  album, come_back, expect_march_6, fly, fly_mouse_and_self, kites_drawn, open_late, open_on,
+  open_with, text_of, title_and_tally, travel_west, wait_for_a_minute_past_midnight,
 }
 import ./samples {
   Visit, after_its_wind, lone_mouse, make_visit, march, mouse_and_self, self_just_flown,
@@ -63,6 +63,18 @@ test "a draft that's left overnight is cleared" {
   wait_for_a_minute_past_midnight()
   expect text_of(tab, ".tile") == "EWUAAIFLR" and tab.value("Today’s word") == ""
   expect tab.stored(:unsent, "tree") == json.encode(after_its_wind(lone_mouse()))
+}
+
+test "a new day lets go of the kite and the night that were chosen" {
+  set_time_limit(120s)
+  tab = fly_mouse_and_self()
+  tab.click("The wind on Saturday: M")
+  tab.press_in("SELF", "enter")
+  expect text_of(tab, ".chain") == "SELF SE MOUSE MO MOON branch"
+  wait(24h)
+  expect tab.count(css(".chain")) == 0
+    and text_of(tab, ".night[aria-pressed=true] small") == "Tonight"
+  expect text_of(tab, "#night") == "The wind tonight frays 1 knot with M, and takes MOUSE and SELF."
 }
 
 test "a hidden tab shows the new day, and its wind, as soon as it's brought forward" {

@@ -3,9 +3,9 @@ import json
 import test_tabs { BrowserTab, css, open_tab, role, wait }
 import ./backup
 import ./browsing {
-  back_up_from, choose_file, fly, fly_mouse_and_self, given_up, kites_drawn, no_room_to_restore,
-  open_on, open_with, question, reports, restore_elsewhere, restore_from_album, text_of, too_few,
-  warnings,
+  back_up_from, choose_file, fly, fly_five_kites, fly_mouse_and_self, given_up, kites_drawn,
+  look_back, no_room_to_restore, open_on, open_with, question, reports, restore_elsewhere,
+  restore_from_album, text_of, title_and_tally, too_few, warnings,
 }
 import ./samples { lone_mouse, march, mouse_and_self, self_just_flown }
 import ./tree { Tree }
@@ -139,4 +139,24 @@ test "each loss is told until it's dismissed, and its backup meets no day away" 
   tab.close()
   wait(24h * 14)
   expect text_of(restore_elsewhere(file), "#tally") == "2 kites, held by 2 knots"
+}
+
+test "the kites of a save that's removed are named, during a look too, until a wind saves them" {
+  set_time_limit(120s)
+  tab = fly_five_kites()
+  tab.store(:unsent, "tree", none, is_heard: each(true, false))
+  wait(1m)
+  for _ in 0..2 {
+    expect warnings(tab) == [
+      "MOUSE, SELF, FAIL, and 2 more aren't saved, and will be lost if you close or reload this page.",
+    ]
+    expect text_of(tab, ".unsaved small") == "They are MOUSE, SELF, FAIL, MILES, and HOST."
+    look_back(tab)
+  }
+
+  tab.click("Back to today")
+  wait(24h)
+  expect warnings(tab) == []
+  tab.reload()
+  expect title_and_tally(tab) == "Sunday, March 21, 2027: 3 kites, held by 4 knots"
 }

@@ -2,7 +2,8 @@ import json
 import test_tabs
 import ./backup
 import ./browsing {
-  choose_file, come_back, open_late, open_on, open_with, wait_for_a_minute_past_midnight,
+  album, choose_file, come_back, open_late, open_on, open_with, restore_from_album,
+  wait_for_a_minute_past_midnight,
 }
 import ./past { Past }
 import ./samples {
@@ -100,4 +101,12 @@ test "a restore saves the order of the first release's kites" with test_tabs {
   tab = open_on(march(5))
   choose_file(tab, backup.write(as_first_released(done_after_its_wind())))
   expect tab.stored(:unsent, "tree") == json.encode(visited(done_after_its_wind(), march(5)))
+}
+
+test "if no order is found, the album counts the winds by their dates" with test_tabs {
+  tab = open_on(march(21))
+  restore_from_album(tab, backup.write(as_first_released(five_kites_edited())))
+  expect tab.is_visible("This tree's past can't be shown.")
+  expect album(tab, cells: ".name") == ["HOST", "MILES", "FAIL", "SELF", "MOUSE"]
+  expect album(tab, cells: "tr > :last-child") == ["1", "3", "4", "1", "2"]
 }

@@ -1,9 +1,10 @@
 import json
 import test_tabs { css, open_tab, wait }
 import ./browsing {
-  expect_march_6, kites_drawn, open_late, open_with, text_of, wait_for_a_minute_past_midnight,
+  expect_march_6, kites_drawn, open_late, open_on, open_with, text_of, title_and_tally,
+  wait_for_a_minute_past_midnight,
 }
-import ./samples { after_its_wind, mouse_and_self, self_just_flown }
+import ./samples { after_its_wind, march, mouse_and_self, self_just_flown }
 import ./tree { Tree }
 
 with test_tabs
@@ -25,6 +26,21 @@ test "the practice tree starts grown, and its days pass at will" {
   tab.reload()
   tab.click("Practice")
   expect text_of(tab, "#day") == "Saturday, practice day 20"
+}
+
+// README.md gives this as its example.
+test "on any date, five hints spell HARES on the first practice tree" {
+  tab = open_on(march(each(1, 400)))
+  tab.click("Practice")
+  expect title_and_tally(tab) == "Friday, practice day 12: 11 kites, held by 34 knots"
+  expect text_of(tab, ".tile") == "STECRKAIH"
+  for _ in 0..5 { tab.click("Hint") }
+  expect tab.value("Today’s word") == "HARES"
+  expect text_of(tab, "#verdict")
+    == "Ties 11 knots, on LARK (AR), NEST (ES), CONES (ES), and 5 more. "
+      + "Keeps CONES, CONFINE, and ONESELF up longer. It will last the week."
+  tab.click("Fly this kite")
+  expect text_of(tab, "#tally") == "12 kites, held by 45 knots"
 }
 
 test "starting over leaves the practice tree bare" {

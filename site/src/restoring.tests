@@ -1,15 +1,15 @@
 // Restoring a backup on the page. Which backups may be taken is in backup.tests.
 import json
 import test_tabs { BrowserTab, css, open_tab, role, wait }
+import ./backup
 import ./browsing {
-  album, back_up, choose_file, fly, kites_drawn, open_on, open_with, question, reports,
-  restore_from_album, text_of, too_few,
+  album, back_up, choose_file, fly, fly_five_kites, kites_drawn, open_on, open_with, question,
+  reports, restore_from_album, text_of, too_few,
 }
 import ./samples {
   Visit, after_its_wind, make_visit, march, mouse_and_self, self_just_flown, visited_on,
 }
 import ./tree { Tree, visited }
-import ./backup
 
 with test_tabs
 
@@ -87,6 +87,22 @@ test "the page asks before it drops a kite, and the same file can be chosen agai
   choose_file(tab, backup.write(self_just_flown()))
   tab.click("Replace my tree")
   expect_self_restored_on_the_20th(tab)
+}
+
+test "the page names a few of the kites that it would drop, and counts the rest" {
+  set_time_limit(120s)
+  tab = fly_five_kites()
+  six_kites = visited_on([
+    (8, "MODULAR"), (9, "CONE"), (10, "FOULEST"), (11, "PARODY"), (12, "ADULT"), (13, "QUEST"),
+  ])
+  restore_from_album(tab, backup.write(six_kites))
+  expect question(tab)
+    == "The backup has 6 kites, and this album has 5. "
+      + "Of yours, 5 would be dropped: MOUSE, SELF, FAIL, and 2 more."
+  tab.click("Replace my tree")
+  expect text_of(tab, "#tally") == "6 kites, held by 12 knots"
+  expect text_of(tab, "#news")
+    == "After your visit on Mar 13, the E wind took no kite. The air has been still since."
 }
 
 test "a file that isn't a sound backup is refused, and changes nothing" {

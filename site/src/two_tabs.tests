@@ -3,12 +3,13 @@ import json
 import test_tabs { css, open_tab, wait }
 import ./backup
 import ./browsing {
-  album, choose_file, expect_march_6, fly, given_up, kites_drawn, open_late, open_on, open_with,
-  question, reports, restore_from_album, text_of, too_few, wait_for_a_minute_past_midnight,
-  warnings,
+  album, choose_file, expect_march_6, fly, fly_mouse_and_self, given_up, kites_drawn, open_late,
+  open_on, open_with, question, reports, restore_from_album, text_of, too_few,
+  wait_for_a_minute_past_midnight, warnings,
 }
 import ./samples {
-  after_its_wind, fail_just_flown, lone_mouse, march, other_tree, self_just_flown, visited_on,
+  after_its_wind, fail_just_flown, five_kites, lone_mouse, march, other_tree, self_just_flown,
+  visited_on,
 }
 import ./tree { visited }
 
@@ -152,4 +153,35 @@ test "a kite that was once dropped by agreement is still named if it's flown aga
   tab.store(:unsent, "tree", json.encode(visited_on([(1, "FIN"), (2, "MARSH"), (5, "")])))
   wait(31s)
   for page in [tab, other] { expect warnings(page) == [given_up("LEAF is")] }
+}
+
+test "a kite that's dropped by agreement twice gets no notice either time" {
+  set_time_limit(120s)
+  tab = open_on(march(5))
+  other = open_tab("/")
+  visits: List<(Int, Str)> = [(1, "FIN"), (2, "MARSH"), (3, "THINE"), (4, "MOUSE")]
+  for (kites, tally) in [(2, "2 kites, held by 2 knots"), (4, "4 kites, held by 6 knots")] {
+    fly(tab, "leaf")
+    restore_from_album(tab, backup.write(visited_on(visits[..kites])))
+    expect question(tab).ends_with("1 would be dropped: LEAF.")
+    for button in ["Replace my tree", "Close the album"] { tab.click(button) }
+    for page in [tab, other] {
+      expect text_of(page, "#tally") == tally and page.count(css(".alert")) == 0
+    }
+  }
+}
+
+test "a tab that's practicing keeps its day and draft through another's restore" {
+  set_time_limit(120s)
+  tab = fly_mouse_and_self()
+  other = open_tab("/")
+  for button in ["Practice", "Hint", "Hint", "Hint"] { other.click(button) }
+  wait(24h * 15)
+  restore_from_album(tab, backup.write(five_kites()))
+  expect other.value("Today’s word") == "HAR"
+    and text_of(other, "#day") == "Friday, practice day 12"
+
+  other.click("My tree")
+  expect text_of(other, "#tally") == "3 kites, held by 4 knots"
+  expect other.is_visible("HOST is in the tree.") and other.count(css(".alert")) == 0
 }
