@@ -1,7 +1,8 @@
 // What the announced winds will do to a tree that's visited daily, if no more kites are added.
 import time { DayNumber }
 import ./almanac
-import ./knots { Knot, Pair, pairs_of, spared_by, unfrayed }
+import ./knots { Knot, Pair, pairs_of }
+import ./steps { Morning, spared }
 import ./support { held_knots, is_supported }
 import ./tree { Kite, Tree }
 
@@ -31,7 +32,7 @@ fn nights_ahead(knots: [Knot], today: DayNumber, blown: [DayNumber]) -> List<Nig
   claim every ahead, night in result { is_forecast(night, knots, today, blown, ahead) }
 
   var whole = knots.list()
-  var up = support.chains(whole).keys().sorted()
+  var up = support.supported(whole).keys().sorted()
   var nights = List<Night>()
   for ahead in 0..days_ahead + 1 {
     invariant whole == knots_after(knots, today, blown, ahead) and lists_held(up, whole)
@@ -52,14 +53,10 @@ fn pass_night(edit whole: List<Knot>, edit up: List<Size>, wind: u8?) -> Night {
   claim whole == held_knots(spared(old whole, wind)) and lists_held(up, whole)
   claim result.wind == wind and counts_damage(result, old whole, whole)
 
-  left = if wind is some(letter) { unfrayed(whole, letter) } else { copy whole }
-  knots_frayed = whole.size - left.size
-  held = support.chains(left)
+  Morning { knots_frayed, held, knots } = steps.morning_after(whole, wind)
   kites_lost = up.filter(kite => not held.has(kite))
   up.retain(kite => held.has(kite))
-  proof support.more_knots_hold_more(left, whole)
-  whole = left.filter(knot => held.has(knot.kite))
-  proof support.loose_knots_hold_nothing(left, whole)
+  whole = knots
   Night { wind, knots_frayed, knots_left: whole.size, kites_lost, kites_left: up.size }
 }
 

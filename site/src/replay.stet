@@ -2,8 +2,8 @@
 // nothing of the racks or the word list, which may have changed since.
 import time { DayNumber }
 import ./almanac
-import ./knots { Branch, Knot, has_pair, knots_between, unfrayed }
-import ./support
+import ./knots { Knot, has_pair }
+import ./steps { Morning }
 import ./tree { Tree }
 
 part proofs/replay
@@ -68,37 +68,12 @@ pub fn Replay.fly(edit self, tree: Tree) -> Bool {
   if kite.winds_before is some(winds) and winds != @blown { return false }
   if kite.lost_on is some(night) and tree.blown[..@blown].has(night) { return false }
 
-  caught = knots_for(tree, @flown, @up)
+  caught = steps.knots_tied(@flown, kite.word, tree.kites, @up)
   if caught.is_empty() { return false }
   @knots.append(caught)
   @up.push(@flown)
   @flown += 1
   true
-}
-
-// The knots that a kite tied, if those kites were `up`.
-fn knots_for(tree: Tree, kite: Size, up: [Size]) -> List<Knot> {
-  claim every knot: Knot {
-    can_be_caught = match knot.hold {
-      :branch(branch) => has_pair(branch.word, knot.pair)
-      :kite(older) => up.has(older) and has_pair(tree.kites[older].word, knot.pair)
-    }
-
-    result.has(knot)
-      == (knot.kite == kite and has_pair(tree.kites[kite].word, knot.pair) and can_be_caught)
-  }
-
-  word = tree.kites[kite].word
-  var caught = List<Knot>()
-  for branch in Branch.all {
-    caught.append(knots_between(kite, word, :branch(branch), branch.word))
-  }
-
-  for older in up {
-    caught.append(knots_between(kite, word, :kite(older), tree.kites[older].word))
-  }
-
-  caught
 }
 
 // Blows the next wind. It's none if that takes other kites than the album says, or there is none.
@@ -110,34 +85,23 @@ pub fn Replay.blow(edit self, tree: Tree) -> Wind? {
   }
 
   night = try tree.blown.get(@blown)
-  whole = unfrayed(@knots, almanac.wind_on(night))
-  held = support.supported(whole)
+  Morning { knots_frayed, held, knots } = steps.morning_after(@knots, almanac.wind_on(night))
   if @up.any(kite => held.has(kite) == (tree.kites[kite].lost_on == night)) { return none }
 
-  prove every knot in whole { support.passes_support(whole, knot) } by {
-    support.every_knot_passes_support(whole, knot)
-  }
-
   proof if @is_true_to(tree) { after_wind(tree, @flown, @blown) }
-  wind = Wind {
-    night,
-    knots_frayed: @knots.size - whole.size,
-    kites_lost: @up.filter(kite => not held.has(kite)),
-  }
-
+  wind = Wind { night, knots_frayed, kites_lost: @up.filter(kite => not held.has(kite)) }
   spec was_true = @is_true_to(tree)
   up = @up.filter(kite => held.has(kite))
-  left = whole.filter(knot => held.has(knot.kite))
   prove if was_true {
     every kite: Size { up.has(kite) == was_up(tree, @flown, @blown + 1, kite) }
   }
 
   prove if was_true {
-    every knot: Knot { left.has(knot) == was_whole(tree, @flown, @blown + 1, knot) }
+    every knot: Knot { knots.has(knot) == was_whole(tree, @flown, @blown + 1, knot) }
   }
 
   @up = up
-  @knots = left
+  @knots = knots
   @blown += 1
   wind
 }

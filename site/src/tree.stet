@@ -4,7 +4,8 @@ import json { Json }
 import time { DayNumber }
 import ./almanac
 import ./dictionary
-import ./knots { Branch, Hold, Knot, Pair, has_pair, knots_between, pairs_of, unfrayed }
+import ./knots { Hold, Knot, Pair, has_pair, pairs_of, unfrayed }
+import ./steps
 import ./support { held_knots, is_supported }
 
 pub data Kite is Json {
@@ -193,22 +194,20 @@ pub fn Tree.knots_for(self, word: Str) -> List<Knot> {
 
   claim result.all_distinct(knot => knot)
 
-  var caught = List<Knot>()
-  for branch in Branch.all {
-    caught.append(knots_between(@kites.size, word, :branch(branch), branch.word))
-  }
+  steps.knots_tied(@kites.size, word, @kites, @numbers_up())
+}
 
+// The kites that are up, oldest first.
+pub fn Tree.numbers_up(self) -> List<Size> {
+  claim every number: Size { result.has(number) == is_up(@kites, number) }
+  claim result.all_distinct(number => number)
+
+  var up = List<Size>()
   for number, kite in @kites {
-    invariant every knot in caught {
-      if knot.hold is :kite(older) { older < number }
-    }
-
-    if kite.is_up() {
-      caught.append(knots_between(@kites.size, word, :kite(number), kite.word))
-    }
+    if kite.is_up() { up.push(number) }
   }
 
-  caught
+  up
 }
 
 // Why `word` can't be today's kite, or none if it can.
@@ -299,11 +298,7 @@ pub fn Tree.visit(edit self, day: DayNumber) {
     }
   }
 
-  if day > @today and not @blown.has(@today) {
-    blow(edit @kites, edit @knots, @today)
-    @blown.push(@today)
-  }
-
+  @blow_if_due(day)
   @today = day
 }
 
@@ -314,37 +309,26 @@ pub fn Tree.blow_if_due(edit self, day: DayNumber) {
   claim if not (old self).is_wind_due(day) { self == old self }
   claim not @is_wind_due(day)
 
-  // Whenever the visitor comes back, the tree is just what it would have been without this.
-  claim every later: DayNumber {
-    if later > old @today { visited(self, later) == visited(old self, later) }
+  if not @is_wind_due(day) { return }
+  morning = steps.morning_after(@knots, almanac.wind_on(@today))
+  lose_unless_held(edit @kites, morning.held, @today)
+  @knots = morning.knots
+  @blown.push(@today)
+}
+
+fn lose_unless_held(edit kites: List<Kite>, held: Set<Size>, night: DayNumber) {
+  claim kites.size == (old kites).size and every number, was in old kites {
+    kites[number]
+      == if was.is_up() and not held.has(number) { Kite { ..was, lost_on: night } } else { was }
   }
 
-  if not @is_wind_due(day) { return }
-  last_visit = @today
-  @visit(day)
-  @today = last_visit
+  for number in 0..kites.size {
+    if kites[number].is_up() and not held.has(number) { kites[number].lost_on = night }
+  }
 }
 
 // Whether a visit on `day` would bring a wind.
 pub fn Tree.is_wind_due(self, day: DayNumber) -> Bool { day > @today and not @blown.has(@today) }
-
-fn blow(edit kites: List<Kite>, edit knots: List<Knot>, night: DayNumber) {
-  claim every knot in knots { (old knots).has(knot) }
-
-  whole = unfrayed(knots, almanac.wind_on(night))
-  held = support.chains(whole)
-  for number in 0..kites.size {
-    if kites[number].is_up() and not held.has(number) { kites[number].lost_on = night }
-  }
-
-  proof support.more_knots_hold_more(whole, knots)
-  prove every knot in whole { support.passes_support(whole, knot) } by {
-    support.every_knot_passes_support(whole, knot)
-  }
-
-  knots = whole.filter(knot => held.has(knot.kite))
-  proof support.loose_knots_hold_nothing(whole, knots)
-}
 
 // Makes any change at all. But as a method it has to keep `has_grown_from`, which is then proved of
 // each change that the page passes to it.
@@ -361,6 +345,18 @@ pub proof fn days_away_do_no_damage(tree: Tree, sooner: DayNumber, later: DayNum
   require tree.today < sooner <= later
   claim visited(tree, later).kites == visited(tree, sooner).kites
   claim visited(tree, later).knots == visited(tree, sooner).knots
+}
+
+// Whenever the visitor comes back, the tree is just what it would have been without `blow_if_due`.
+pub proof fn blowing_early_changes_no_visit(tree: Tree, day: DayNumber, later: DayNumber) {
+  require later > tree.today
+  claim visited(after_due_wind(tree, day), later) == visited(tree, later)
+}
+
+fn after_due_wind(tree: Tree, day: DayNumber) -> Tree {
+  var later = copy tree
+  later.blow_if_due(day)
+  later
 }
 
 pub proof fn opening_again_changes_nothing(tree: Tree, day: DayNumber) {

@@ -1,10 +1,6 @@
 // Why the forecast comes true: it and the real tree both follow `knots_after`.
 part of outlook
 
-spec fn spared(knots: [Knot], wind: u8?) -> [Knot] {
-  if wind is some(letter) { spared_by(knots, letter) } else { knots }
-}
-
 spec fn knots_after(knots: [Knot], today: DayNumber, blown: [DayNumber], days: Size) -> [Knot] {
   if days == 0 { return knots }
   held_knots(spared(knots_after(knots, today, blown, days - 1), wind_due(blown, today + days - 1)))
