@@ -1,12 +1,9 @@
 // What's read back from saved text, and what's refused.
-import json
-import ./chain
-import ./knots { Knot, Pair }
-import ./picture { Picture }
-import ./samples {
+import ../chain
+import ../picture { Picture }
+import ../samples {
   Visits, as_first_released, fail_just_flown, first_release_json, make_visit, march, mouse_and_self,
 }
-import ./tree { Tree }
 
 test "a save from the first release still reads, with its days away and its clock put back" {
   var grown = fail_just_flown()
