@@ -13,7 +13,7 @@ import ./past { Past }
 import ./play
 import ./records
 import ./scene { PictureButton }
-import ./tree { Kite, Tree }
+import ./tree { Kite }
 import ./wording
 
 // A column sorts by its field and not by its text. A blank `lost_on` comes last.
@@ -21,13 +21,19 @@ pub data Entry { word: Text, flown_on: Int, lost_on: Date?, winds: Int }
 
 pub Entry is fields.Fields
 
-fn entry_for(grown: Tree, kite: Kite) -> Entry {
-  Entry {
-    word: kite.word,
-    flown_on: kite.flown_on,
-    lost_on: kite.lost_on.map(night => wording.date_of(night)),
-    winds: grown.winds_weathered(kite),
+// The newest kite comes first.
+fn entries_for(kites: [Kite], winds_weathered: [Int]) -> List<Entry> {
+  var entries = List<Entry>()
+  for number, kite in reverse kites {
+    entries.push(Entry {
+      word: kite.word,
+      flown_on: kite.flown_on,
+      lost_on: kite.lost_on.map(night => wording.date_of(night)),
+      winds: winds_weathered[number],
+    })
   }
+
+  entries
 }
 
 fn status(entry: Entry) -> Text {
@@ -36,7 +42,7 @@ fn status(entry: Entry) -> Text {
 }
 
 pub view Album(on.close) {
-  live entries = look.ordered.kites.map(kite => entry_for(look.ordered, kite)).reversed()
+  live entries = entries_for(play.tree.kites, look.winds_weathered)
   live columns = [
     data_table.column("word", "Kite"),
     data_table.column("flown_on", "Flown"),
@@ -117,12 +123,11 @@ view Records(past: Past, on.open: Size) {
         on.open={on.open(day)}
       />
     }
-    if records.longest_flight(past) is some(day) {
-      kite = past.present.kites[day]
+    if records.longest_flight(look.winds_weathered) is some(day) {
       <Record
         title="Longest flight"
-        figure={past.present.winds_weathered(kite).with_noun("wind", "winds")}
-        holder={kite.word}
+        figure={look.winds_weathered[day].with_noun("wind", "winds")}
+        holder={past.present.kites[day].word}
         on.open={on.open(day)}
       />
     }

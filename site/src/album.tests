@@ -1,6 +1,8 @@
 import test_tabs { css, open_tab, role, wait }
 import ./browsing { album, come_back, fly, open_late, open_with, travel_west }
+import ./order { OrderedTree }
 import ./samples { Visit, lone_mouse, make_visit, march, mouse_and_self }
+import ./tree { Tree }
 
 with test_tabs
 
@@ -94,13 +96,14 @@ test "each column sorts by its value, over a year of visits, with the kites that
   }
 
   newest_first = grown.kites.reversed()
+  winds = OrderedTree(grown).winds_weathered().reversed()
   tab = open_with(grown)
   tab.click("Album")
   for (heading, kites) in [
     ("Kite", newest_first.sorted_by(kite => kite.word[..])),
     ("Flown", newest_first.sorted_by(kite => kite.flown_on)),
     ("Now", newest_first.sorted_by(kite => (kite.is_up(), kite.lost_on else 0))),
-    ("Winds weathered", newest_first.sorted_by(kite => grown.winds_weathered(kite))),
+    ("Winds weathered", winds.sorted_indexes((a, b) => a < b).map(at => newest_first[at])),
   ] {
     tab.click(heading)
     expect album(tab, cells: ".name") == kites.map(kite => kite.word)

@@ -4,8 +4,8 @@ import locale
 import storage
 import time { DayNumber }
 import ./backup { Obstacle }
-import ./order
-import ./tree { Kite, Tree, visited }
+import ./order { visited_in_order }
+import ./tree { Kite, Tree }
 import ./working_copy { WorkingCopy, is_among, tree_in }
 
 const save_key = "tree"
@@ -39,7 +39,7 @@ live is_day_visited = @last_visited.today == @calendar_day
 pub live current = if @is_day_visited {
   @last_visited
 } else {
-  visited(order.filled_in(@last_visited), @calendar_day)
+  visited_in_order(@last_visited, @calendar_day)
 }
 
 pub live does_wind_need_visit = not @is_day_visited and not @current.blown.has(@calendar_day)
@@ -170,7 +170,7 @@ pub fn restore(brought: Tree, agreed: [Kite]) fails Obstacle {
   read_save()
   backup.check(brought, @current, agreed)
   today = read_calendar()
-  restored = replace_save(order.filled_in(brought), today, agreed)
+  restored = replace_save(brought, today, agreed)
   @working = @working.after_restore(restored)
   @calendar_day = today
   @recovery = none
@@ -194,10 +194,10 @@ fn announce_restore(agreed: [Kite]) {
 fn replace_save(brought: Tree, today: DayNumber, agreed: [Kite]) -> Tree fails Obstacle {
   // What's saved is the backup after one visit. It's judged by the very text that it replaces.
   claim before Storage.set_if_unchanged(area, key, was, now) {
-    restored = visited(brought, today)
+    restored = visited_in_order(brought, today)
     area == :unsent
       and key == save_key
-      and json.try_decode<Tree>(now) == restored
+      and json.spells(now, restored)
       and if was is some(text) and json.try_decode<Tree>(text) is some(own) {
         backup.is_no_loss(own, restored, agreed)
       }
@@ -206,11 +206,11 @@ fn replace_save(brought: Tree, today: DayNumber, agreed: [Kite]) -> Tree fails O
   // That's the only write to a tree, and it took effect just if this succeeds.
   claim before Storage.set(area, key, _) { area == :unsent and key == unread_key }
   claim succeeds == Storage.set_if_unchanged returned true
-  claim if succeeds { result == visited(brought, today) }
+  claim if succeeds { result == visited_in_order(brought, today) }
 
+  restored = visited_in_order(brought, today)
   saved = Storage.get(:unsent, save_key)
   newest = tree_in(saved)
-  restored = visited(brought, today)
   if newest is some(own) { backup.check(restored, own, agreed) }
 
   is_damaged = saved is not none and newest is none

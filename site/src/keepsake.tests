@@ -4,6 +4,7 @@ import page
 import test_tabs { open_tab, role, wait }
 import ./browsing { come_back, kites_drawn, open_on, open_with }
 import ./samples { after_its_wind, lone_mouse, march, mouse_and_self }
+import ./tree { visited }
 
 // A page test can't kill its browser, so slow/killed_browser.py checks that this area is enough.
 test "each change to the tree is saved at once, in the area that outlasts a killed browser"

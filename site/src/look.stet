@@ -1,12 +1,13 @@
 // Looking back at a past day of the tree that's on show.
 import time { DayNumber }
 import ./keepsake
-import ./order
+import ./order { OrderedTree }
 import ./past { Past }
 import ./play
 
-pub live ordered = order.filled_in(play.tree)
+live ordered = OrderedTree(play.tree)
 pub live past = Past.of(@ordered)
+pub live winds_weathered = @ordered.winds_weathered()
 
 // The day is known by its date, so that it's never taken for a day of another tree.
 var date: DayNumber? = none

@@ -10,7 +10,6 @@ import ./samples {
   Gap, Visit, Visits, after_its_wind, as_first_released, clock_put_back, done_after_its_wind,
   first_release_json, five_kites, five_kites_edited, make_visit, march, mouse_and_self, visited_on,
 }
-import ./tree { visited }
 
 test "the order is exact if the clock never went back" (visits: Visits) {
   var grown = Tree(march(8))
@@ -28,10 +27,10 @@ test "whatever the clock did, and whichever release flew each kite, there's a pa
   var grown = Tree(march(8))
   for visit in visits { make_visit(edit grown, visit) }
   grown = as_first_released(grown)
-  expect Past.of(filled_in(grown)) is not none
+  expect Past.of(OrderedTree(grown)) is not none
 
   for visit in later_visits { make_visit(edit grown, visit) }
-  expect Past.of(filled_in(grown)) is not none
+  expect Past.of(OrderedTree(grown)) is not none
 }
 
 // Without its short cuts, the search ran out of tries on trees like these.
@@ -47,7 +46,7 @@ test "there's a past though the clock went back again and again" {
     make_visit(edit grown, Visit { choice, gap })
   }
 
-  expect Past.of(filled_in(as_first_released(grown))) is not none
+  expect Past.of(OrderedTree(as_first_released(grown))) is not none
 }
 
 test "the order is found from the dates, or else from the knots" {
@@ -68,7 +67,21 @@ test "the first release's own save, whose clock went back twice, gets its order"
 
 test "a tree that no order leads to is left as it was" {
   earlier = as_first_released(five_kites_edited())
-  expect filled_in(earlier) == earlier and Past.of(earlier) is none
+  expect filled_in(earlier) == earlier and Past.of(OrderedTree(earlier)) is none
+}
+
+test "a kite has weathered each wind that left it up, and no other" (visits: Visits) {
+  var tree = Tree(march(8)), tallies = List<Int>()
+  for visit in visits {
+    winds = tree.blown.size
+    make_visit(edit tree, visit)
+    tallies.grow_by(tree.kites.size - tallies.size, 0)
+    for number, kite in tree.kites {
+      if tree.blown.size > winds and kite.is_up() { tallies[number] += 1 }
+    }
+
+    expect OrderedTree(tree).winds_weathered() == tallies
+  }
 }
 
 test "the first release's kites have their winds counted, if no clock went back" (visits: Visits) {
@@ -77,9 +90,9 @@ test "the first release's kites have their winds counted, if no clock went back"
     if visit.gap.days >= 0 { make_visit(edit grown, visit) }
   }
 
-  earlier = as_first_released(grown)
-  expect earlier.kites.map(kite => earlier.winds_weathered(kite))
-    == grown.kites.map(kite => grown.winds_weathered(kite))
+  // This is as if the search had found nothing, so that only the dates are left to go by.
+  unordered = OrderedTree { tree: as_first_released(grown) }
+  expect unordered.winds_weathered() == OrderedTree(grown).winds_weathered()
 }
 
 test "the order of the first release's kites is saved with the first change" with test_tabs {

@@ -1,5 +1,6 @@
 // A tree's past, which has a day for each of its kites.
 import ./knots { Knot }
+import ./order { OrderedTree }
 import ./replay { Replay, Wind, was_whole, were_there }
 import ./tree { Kite, SavedTree, Tree }
 
@@ -23,9 +24,10 @@ spec fn is_day_of(tree: Tree, number: Size, day: Day) -> Bool {
 }
 
 // It's none if the album and the winds don't lead to the tree's own kites and knots.
-pub fn Past.of(present: Tree) -> Past? {
-  claim if result is some(past) { past.present == present }
+pub fn Past.of(ordered: OrderedTree) -> Past? {
+  claim if result is some(past) { past.present == ordered.tree }
 
+  present = ordered.tree
   var replayed = Replay(), days = List<Day>()
   _ = try blow_until_next_kite(edit replayed, present)
   for number in 0..present.kites.size {

@@ -1,8 +1,8 @@
 import json
 import ./almanac
-import ./samples { Visits, chosen_word, clock_put_back, five_kites, five_kites_edited, march }
-
-fn past_of(grown: Tree) -> Past { Past.of(grown) else panic("the past can't be shown") }
+import ./samples {
+  Visits, chosen_word, clock_put_back, five_kites, five_kites_edited, march, past_of,
+}
 
 fn edited(grown: Tree, was: Str, now: Str) -> Tree {
   saved = json.encode(grown)
@@ -71,7 +71,7 @@ test "a word that has left the list, or its rack, keeps its day" {
 }
 
 test "a past that doesn't lead to the present isn't shown" {
-  expect Past.of(five_kites_edited()) is none
+  expect Past.of(OrderedTree(five_kites_edited())) is none
 
   (was, now) = each(
     // SELF would have hung on LEAF, or caught on nothing.
@@ -86,7 +86,7 @@ test "a past that doesn't lead to the present isn't shown" {
     (`"winds_before":5`, `"winds_before":2`),
     (`"winds_before":5`, `"winds_before":6`),
   )
-  expect Past.of(edited(five_kites(), was, now)) is none
+  expect Past.of(OrderedTree(edited(five_kites(), was, now))) is none
 }
 
 test "a save with any one character changed has no past, or else one whose days all open" {
@@ -97,7 +97,8 @@ test "a save with any one character changed has no past, or else one whose days 
       var damaged = concat([sound])
       if damaged[at] == stray { continue }
       damaged[at] = stray
-      past = Past.of(json.try_decode<Tree>(damaged.utf8_lossy()) else continue) else continue
+      grown = json.try_decode<Tree>(damaged.utf8_lossy()) else continue
+      past = Past.of(OrderedTree(grown)) else continue
       shown += 1
       for number, day in past.days { expect past.tree_on(number).knots == day.knots }
     }

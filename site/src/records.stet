@@ -29,9 +29,7 @@ fn first_largest(counts: [Int]) -> Size? {
 
 pub fn fullest_tree(past: Past) -> Size? { first_largest(past.days.map(day => Int(day.up.size))) }
 
-pub fn longest_flight(past: Past) -> Size? {
-  first_largest(past.present.kites.map(kite => past.present.winds_weathered(kite)))
-}
+pub fn longest_flight(winds_weathered: [Int]) -> Size? { first_largest(winds_weathered) }
 
 pub fn worst_wind(past: Past) -> (Size, Wind)? {
   var winds = List<(Size, Wind)>()

@@ -2,8 +2,9 @@ import json
 import test_tabs { BrowserTab, css }
 import ./backup
 import ./browsing { choose_file, open_on, open_with, text_of }
+import ./order { OrderedTree }
 import ./samples {
-  Visits, as_first_released, chosen_word, five_kites, five_kites_edited, march, visited_on,
+  Visits, as_first_released, chosen_word, five_kites, five_kites_edited, march, past_of, visited_on,
 }
 import ./tree { Tree }
 
@@ -68,7 +69,7 @@ test "after any visits, the records are those that were seen to be set" (visits:
       grown.fly(word)
       flights.push(0)
       up = grown.kites.count(kite => kite.is_up())
-      flown = Past.of(grown) else panic("the past can't be shown")
+      flown = past_of(grown)
       expect is_fullest_yet(flown, flights.size - 1) == (up > most_up and most_up > 0)
       if up > most_up { (fullest, most_up) = (Size(flights.size - 1), up) }
     }
@@ -84,9 +85,10 @@ test "after any visits, the records are those that were seen to be set" (visits:
       if grown.blown != evening.blown and kite.is_up() { flights[number] += 1 }
     }
 
-    past = Past.of(grown) else panic("the past can't be shown")
+    past = past_of(grown)
     expect fullest_tree(past) == fullest
     expect worst_wind(past).map(((day, wind)) => (day, Int(wind.night))) == worst
-    expect longest_flight(past) == flights.find_where(winds => winds > 0 and winds == flights.max())
+    expect longest_flight(OrderedTree(grown).winds_weathered())
+      == flights.find_where(winds => winds > 0 and winds == flights.max())
   }
 }

@@ -6,6 +6,8 @@
 import time { DayNumber }
 import ./almanac
 import ./dictionary
+import ./order { OrderedTree }
+import ./past { Past }
 import ./tree { Tree, visited }
 
 pub fn march(day: Int) -> DayNumber { 20_877 + day }
@@ -126,3 +128,7 @@ pub fn as_first_released(grown: Tree) -> Tree {
 
 // DONE was flown on March 1 after that night's O wind, as only its knot at ON shows.
 pub fn done_after_its_wind() -> Tree { visited_on([(1, ""), (2, ""), (1, "DONE")]) }
+
+pub fn past_of(grown: Tree) -> Past {
+  Past.of(OrderedTree(grown)) else panic("the past can't be shown")
+}

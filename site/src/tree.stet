@@ -246,15 +246,6 @@ pub fn Tree.has_just_lost(self, kite: Kite) -> Bool {
   kite.lost_on is some(night) and @blown.last() == night
 }
 
-// How many winds the kite has come through. The one that took it doesn't count.
-pub fn Tree.winds_weathered(self, kite: Kite) -> Int {
-  first = kite.winds_before else @blown.find_where(night => night >= kite.flown_on) else @blown.size
-  end = @blown.find_where(night => kite.lost_on == night) else @blown.size
-
-  // A damaged `winds_before` isn't worth refusing a whole tree for, so it may be too large.
-  max(end - first, 0)
-}
-
 pub fn Tree.word_on(self, hold: Hold) -> Text {
   match hold {
     :branch(branch) => branch.word

@@ -69,20 +69,6 @@ test "a clock that was years fast doesn't lock the tree" {
   expect words_up(tree) == ["FIN"]
 }
 
-test "a kite has weathered each wind that left it up, and no other" (visits: Visits) {
-  var tree = Tree(march(8)), tallies = List<Int>()
-  for visit in visits {
-    winds = tree.blown.size
-    make_visit(edit tree, visit)
-    tallies.grow_by(tree.kites.size - tallies.size, 0)
-    for number, kite in tree.kites {
-      if tree.blown.size > winds and kite.is_up() { tallies[number] += 1 }
-    }
-
-    expect tree.kites.map(kite => tree.winds_weathered(kite)) == tallies
-  }
-}
-
 // The model keeps no knots. A pair that two words share is a whole knot unless one of its letters
 // has blown since the younger word was flown.
 data ModelTail { word: Text, is_ribbon: Bool = false, winds_since: Text = "" }

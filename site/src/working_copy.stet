@@ -1,8 +1,8 @@
 // One tab's copy of the visitor's tree, which can get ahead of the save that all the tabs share.
 import json
 import time { DayNumber }
-import ./order
-import ./tree { Kite, Tree, kites_not_in, visited }
+import ./order { changed_in_order, visited_in_order }
+import ./tree { Kite, Tree, kites_not_in }
 
 // Kites that were given up for another tab's save, and the tree that had them.
 pub data Loss { kites: List<Kite>, tree: Tree }
@@ -117,18 +117,13 @@ fn WorkingCopy.going_on_from(self, newest: Tree) -> Tree? {
   if @unsaved().is_empty() or newest.kites.size >= @tree.kites.size { return none }
   if not kites_not_in(newest.kites, @tree.kites).is_empty() { return none }
 
-  own = visited(order.filled_in(@tree), max(@tree.today, newest.today))
+  own = visited_in_order(@tree, max(@tree.today, newest.today))
   if newest.blown.all(night => night == own.today or own.blown.has(night)) { own } else { none }
 }
 
 // Gives false if nothing has changed.
 pub fn WorkingCopy.grow<E>(edit self, change: pure fn(edit Tree) fails E) -> Bool {
-  // A wind may take the knots that show the order of the first release's kites, so that's written
-  // down along with the tree's first change.
-  ordered = order.filled_in(@tree)
-  var grown = copy ordered
-  grown.grow(change)
-  if grown == ordered { return false }
+  grown = changed_in_order(@tree, change) else return false
   @losses = without(@losses, grown.kites)
   @tree = grown
   true

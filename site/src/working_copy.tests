@@ -1,4 +1,5 @@
 import ./samples { march, mouse_and_self, visited_on }
+import ./tree { visited }
 
 fn with_fail_unsaved() -> WorkingCopy {
   var own = WorkingCopy(json.encode(mouse_and_self()), none, march(6))
