@@ -5,6 +5,7 @@ import widgets/tabs
 import widgets/toasts
 import ./album { Album }
 import ./backup_buttons
+import ./calendar
 import ./composer
 import ./desk { Desk }
 import ./help { Help }
@@ -20,10 +21,10 @@ import ./tree { Tree }
 import ./working_copy { WorkingCopy }
 
 // Only restoring a backup can replace the visitor's own tree. Otherwise it's only written by
-// `keepsake.save`, which lets it do nothing but grow, and only today's visit, today's kite and the
+// `keepsake.grow_and_save`, which lets it do nothing but grow, and only today's visit, today's kite and the
 // last visit's wind go through there.
 claim never uses Storage.set except [
-  keepsake.save,
+  keepsake.grow_and_save,
   keepsake.restore,
   practice.save,
   practice.start_over,
@@ -33,7 +34,7 @@ claim never uses keepsake.restore except [backup_buttons.restore_backup]
 
 // A restore is only allowed to drop kites after a yes.
 claim before keepsake.restore(_, agreed) { agreed.is_empty() or dialog.confirm returned true }
-claim never uses keepsake.save except [keepsake.visit_today, keepsake.fly, keepsake.save_wind]
+claim never uses keepsake.grow_and_save except [keepsake.visit_today, keepsake.fly, keepsake.blow_due_wind]
 
 // A kite only counts as saved once storage has taken it, and only a restore can drop one untold.
 claim before WorkingCopy.note_saved(_, text) { Storage.set_if_unchanged(value: text) returned true }
@@ -43,8 +44,9 @@ claim never uses WorkingCopy.after_restore except [keepsake.restore]
 // kite and restoring a backup.
 claim never uses keepsake.visit_today except [play.arrive, play.type_word, play.toggle_tile]
 
-// The visitor's kite is only flown on the date that the clock has just given.
-claim before Tree.fly_on(_, day, _) { keepsake.read_calendar returned day }
+// The page only shows a date, or flies the visitor's kite on one, that the clock has just given.
+claim before calendar.move_to(day) { calendar.read_clock returned day }
+claim before Tree.fly_on(_, day, _) { calendar.read_clock returned day }
 
 view Page() {
   <main

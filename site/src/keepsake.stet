@@ -1,52 +1,47 @@
 // The visitor's own tree, which is saved in the browser and follows the calendar.
 import json { Json }
-import locale
 import storage
 import time { DayNumber }
 import ./backup { Obstacle }
+import ./calendar
+import ./earlier_release
 import ./order { visited_in_order }
+import ./save { Save, tree_in }
+import ./store
 import ./tree { Kite, Tree }
-import ./working_copy { WorkingCopy, is_among, tree_in }
+import ./working_copy { WorkingCopy, is_among }
 
-const save_key = "tree"
 const restored_key = "restored_at"
 const agreement_key = "tree.agreed"
 
-// A save's text is set aside under these if it can't be read, or if reading it leaves something
-// out.
-const unread_key = "tree.unread"
-const replaced_key = "tree.replaced"
-
-var calendar_day = read_calendar()
-
-// Of the areas, only `:unsent` keeps the last minute's saves if the browser is killed. Earlier
-// releases used `:local`, so a tree that's there is taken as the start, and is left as it was.
-live earlier_store = storage.slot("tree", Tree(@calendar_day))
-
 // This isn't a slot, since one whose save has failed stops following the other tabs.
-var working = WorkingCopy(Storage.get(:unsent, save_key), @earlier_store.found, @calendar_day)
+var working = WorkingCopy(Save(store.read_text(), earlier_release.found), calendar.today)
 
 // Another tab may be the first to notice a new date.
-live other_tabs = storage.watch(save_key, on.outside_change: catch_up())
+live other_tabs = storage.watch(store.tree_key, on.outside_change: catch_up())
 
 // A page that's left open shows each new day, but doesn't visit it, since nobody may be there. So
 // this has the date of the last visit, and is what a save or a backup holds.
 pub live last_visited = @working.tree
 
-live is_day_visited = @last_visited.today == @calendar_day
+live is_day_visited = @last_visited.today == calendar.today
 
 // The tree on show, which is as a visit would find it.
 pub live current = if @is_day_visited {
   @last_visited
 } else {
-  visited_in_order(@last_visited, @calendar_day)
+  visited_in_order(@last_visited, calendar.today)
 }
 
-pub live does_wind_need_visit = not @is_day_visited and not @current.blown.has(@calendar_day)
+pub live does_wind_need_visit = not @is_day_visited and not @current.blown.has(calendar.today)
 
-pub live winds_saved = @last_visited.blown.size
-pub live has_wind_to_save = @last_visited.is_wind_due(@calendar_day) and not @working.is_new()
-pub live has_failed = @working.has_failed
+// How many winds this tab's tree has met, whether or not they could be saved.
+pub live winds_blown = @last_visited.blown.size
+
+// Whether the tree on show has met a wind that hasn't yet blown for good.
+pub live is_wind_due = @last_visited.is_wind_due(calendar.today) and not @working.is_new()
+
+pub live has_save_failed = @working.has_failed
 pub live unsaved = @working.unsaved()
 pub live losses = @working.losses
 
@@ -71,20 +66,17 @@ Agreement is Json { is_saved = true }
 // Each is heeded just once, since its kites could be flown or restored again, and then be lost.
 var agreement_heeded = Storage.get(:unsent, agreement_key)
 
-pub fn read_calendar() -> DayNumber {
-  date = locale.local_date(Clock.now()) else panic("the device's clock has no date")
-  date.day_number()
-}
-
 // A tab that was asleep may have missed both a new date and another tab's saves.
 fn catch_up() {
-  @calendar_day = read_calendar()
+  calendar.move_to(calendar.read_clock())
   read_save()
 }
 
 fn read_save() {
-  text = Storage.get(:unsent, save_key)
-  if not @working.has_read(text, @earlier_store.found) { @working.read(text, @earlier_store.found) }
+  text = store.read_text()
+  if not @working.save.is_up_to_date(text, earlier_release.found) {
+    @working.read(Save(text, earlier_release.found))
+  }
 
   agreement = Storage.get(:unsent, agreement_key) else return
   if agreement == @agreement_heeded { return }
@@ -94,28 +86,28 @@ fn read_save() {
 
 pub fn dismiss(loss: Size) { @working.dismiss(loss) }
 
-// Saves what the last visit's wind did, so that a clock that's put back can't undo it.
-pub fn save_wind() {
+// Lets the last visit's wind blow for good, so that a clock that's put back can't undo it.
+pub fn blow_due_wind() {
   claim never uses Tree.fly
-  claim never uses Tree.visit except [Tree.blow_if_due, WorkingCopy.read]
+  claim never uses Tree.visit except [WorkingCopy.read]
 
   catch_up()
-  today = @calendar_day
-  if @has_wind_to_save { save((edit saved) => saved.blow_if_due(today)) }
+  today = calendar.today
+  if @is_wind_due { grow_and_save((edit saved) => saved.blow_if_due(today)) }
 }
 
 pub fn visit_today() {
   claim never uses Tree.fly
 
-  today = read_calendar()
-  @calendar_day = today
+  today = calendar.read_clock()
+  calendar.move_to(today)
   @working.plant_if_new(today)
-  save((edit saved) => saved.visit(today))
+  grow_and_save((edit saved) => saved.visit(today))
 }
 
 // Makes a visit of the day that an open page has moved on to, unless that's over too.
 pub fn visit_day_shown() {
-  if not @is_day_visited and read_calendar() == @calendar_day { visit_today() }
+  if not @is_day_visited and calendar.read_clock() == calendar.today { visit_today() }
 }
 
 // If the date has changed since the word was spelled, this only shows the new day.
@@ -123,44 +115,37 @@ pub fn fly(word: Str) {
   claim never uses Tree.fly except [Tree.fly_on]
   claim never uses Tree.visit except [Tree.fly_on, WorkingCopy.read]
 
-  shown = @calendar_day
-  if read_calendar() != shown { return catch_up() }
-  save((edit saved) => saved.fly_on(shown, word))
+  shown = calendar.today
+  if calendar.read_clock() != shown { return catch_up() }
+  grow_and_save((edit saved) => saved.fly_on(shown, word))
 }
 
-fn save<E>(change: pure fn(edit Tree) fails E) {
+// Makes the change to the newest tree, and saves that. If it can't be saved, this tab plays on.
+fn grow_and_save<E>(change: pure fn(edit Tree) fails E) {
   read_save()
-  if @working.is_damaged or (@working.text is none and @earlier_store.is_unreadable) {
+  if @working.save.is_damaged or (@working.save.text is none and earlier_release.is_unreadable) {
     @recovery = if @last_visited.kites.is_empty() { :new_tree } else { :last_copy }
   }
 
-  if @working.grow(change) or @working.text is none { write(edit @working) }
+  if @working.grow(change) or @working.save.text is none { write_tree(edit @working) }
 }
 
-fn write(edit own: WorkingCopy) {
+fn write_tree(edit own: WorkingCopy) {
   // What's saved is this tab's tree, and it has every kite of the very text that it replaces.
   claim before Storage.set_if_unchanged(area, key, was, now) {
     area == :unsent
-      and key == save_key
+      and key == store.tree_key
       and tree_in(now) == old own.tree
       and if tree_in(was) is some(replaced) {
         every kite in replaced.kites { is_among(kite, old own.tree.kites) }
       }
   }
 
-  claim before Storage.set(_, key, _) { key != save_key }
+  claim before Storage.set(_, key, _) { key != store.tree_key }
 
   text = json.encode(own.tree)
-  if not replace_text(own.text, own.is_damaged, text) { return own.note_failure() }
-
-  // A later release may have saved more than this one knows of.
-  if own.text is some(was)
-      and own.saved is some(known)
-      and not own.is_damaged
-      and json.encode(known) != was {
-    _ = Storage.set(:unsent, replaced_key, was)
-  }
-
+  if not store.overwrite(own.save, text) { return own.note_failure() }
+  store.set_aside_if_from_later_release(own.save)
   own.note_saved(text)
 }
 
@@ -169,10 +154,10 @@ pub fn restore(brought: Tree, agreed: [Kite]) fails Obstacle {
   // The tree on show may have a kite that couldn't be saved, so it's judged as well as the save.
   read_save()
   backup.check(brought, @current, agreed)
-  today = read_calendar()
-  restored = replace_save(brought, today, agreed)
+  today = calendar.read_clock()
+  restored = write_backup(brought, today, agreed)
   @working = @working.after_restore(restored)
-  @calendar_day = today
+  calendar.move_to(today)
   @recovery = none
   announce_restore(agreed)
 }
@@ -191,12 +176,12 @@ fn announce_restore(agreed: [Kite]) {
   }
 }
 
-fn replace_save(brought: Tree, today: DayNumber, agreed: [Kite]) -> Tree fails Obstacle {
+fn write_backup(brought: Tree, today: DayNumber, agreed: [Kite]) -> Tree fails Obstacle {
   // What's saved is the backup after one visit. It's judged by the very text that it replaces.
   claim before Storage.set_if_unchanged(area, key, was, now) {
     restored = visited_in_order(brought, today)
     area == :unsent
-      and key == save_key
+      and key == store.tree_key
       and json.spells(now, restored)
       and if was is some(text) and json.try_decode<Tree>(text) is some(own) {
         backup.is_no_loss(own, restored, agreed)
@@ -204,27 +189,15 @@ fn replace_save(brought: Tree, today: DayNumber, agreed: [Kite]) -> Tree fails O
   }
 
   // That's the only write to a tree, and it took effect just if this succeeds.
-  claim before Storage.set(area, key, _) { area == :unsent and key == unread_key }
+  claim before Storage.set(area, key, _) { area == :unsent and key == store.unread_key }
   claim succeeds == Storage.set_if_unchanged returned true
   claim if succeeds { result == visited_in_order(brought, today) }
 
   restored = visited_in_order(brought, today)
-  saved = Storage.get(:unsent, save_key)
-  newest = tree_in(saved)
-  if newest is some(own) { backup.check(restored, own, agreed) }
-
-  is_damaged = saved is not none and newest is none
-  if not replace_text(saved, is_damaged, json.encode(restored)) { fail Obstacle.not_saved }
+  newest = Save(store.read_text())
+  if newest.tree is some(own) { backup.check(restored, own, agreed) }
+  if not store.overwrite(newest, json.encode(restored)) { fail Obstacle.not_saved }
   restored
-}
-
-// Gives false, and changes nothing, if there's no room.
-fn replace_text(was: Text?, is_damaged: Bool, now: Str) -> Bool {
-  set_aside = Storage.get(:unsent, unread_key)
-  if is_damaged and not Storage.set(:unsent, unread_key, was) { return false }
-  if Storage.set_if_unchanged(:unsent, save_key, was, now) { return true }
-  if is_damaged { _ = Storage.set(:unsent, unread_key, set_aside) }
-  false
 }
 
 task catch_up_regularly {

@@ -75,7 +75,7 @@ test "a restore that sets damaged text aside, and then finds no room, puts back 
   with Storage = NearlyFull {} {
     _ = Storage.set(:unsent, "tree", "scribble")
     _ = Storage.set(:unsent, "tree.unread", set_aside)
-    expect replace_save(mouse_and_self(), march(6), []) fails :not_saved
+    expect write_backup(mouse_and_self(), march(6), []) fails :not_saved
     expect Storage.get(:unsent, "tree") == "scribble"
     expect Storage.get(:unsent, "tree.unread") == set_aside
   }

@@ -13,7 +13,7 @@ pub view Notices() {
   }
   <div class="notices">
     if not keepsake.unsaved.is_empty() { <Unsaved/> }
-    if keepsake.has_failed { <Failure/> }
+    if keepsake.has_save_failed { <Failure/> }
     for number, loss in keepsake.losses key number {
       <GivenUp loss={loss} on.dismiss={keepsake.dismiss(number)}/>
     }

@@ -93,10 +93,10 @@ task arrive {
 
 // On a page that was left open, the wind waits until today's tree is in sight.
 task bring_wind {
-  run while keepsake.has_wind_to_save and @mode == :own and not look.is_on
+  run while keepsake.is_wind_due and @mode == :own and not look.is_on
 
   await wait_until_visible()
-  with_gust(() => keepsake.save_wind())
+  with_gust(() => keepsake.blow_due_wind())
 }
 
 fn wait_until_visible() {
@@ -105,9 +105,9 @@ fn wait_until_visible() {
 
 // Shows the wind, if `save` brings one.
 fn with_gust(save: fn()) {
-  winds_before = keepsake.winds_saved
+  winds_before = keepsake.winds_blown
   save()
-  if keepsake.winds_saved > winds_before { show_gust() }
+  if keepsake.winds_blown > winds_before { show_gust() }
 }
 
 pub fn restore(brought: Tree, agreed: [Kite]) {

@@ -2,6 +2,7 @@
 import json
 import time { DayNumber }
 import ./order { changed_in_order, visited_in_order }
+import ./save { Save, tree_in }
 import ./tree { Kite, Tree, kites_not_in }
 
 // Kites that were given up for another tab's save, and the tree that had them.
@@ -11,18 +12,15 @@ pub type WorkingCopy {
   // It has the date of the last visit.
   pub readonly tree: Tree,
   // The save, as this tab last read or wrote it.
-  pub readonly text: Text?,
-  pub readonly is_damaged: Bool,
-  // The tree that a reload would find. That's an earlier release's if the text has none.
-  pub readonly saved: Tree?,
+  pub readonly save: Save,
   // Whether this tab has a change that it tried to save, and couldn't.
   pub readonly has_failed: Bool = false,
   // The visitor is told of each of these.
   pub readonly losses: List<Loss> = [],
 }
   // So saving this tab's tree can't drop a kite that another tab saved.
-  claim if tree_in(@text) is some(found) {
-    @saved == found and every kite in found.kites { is_among(kite, @tree.kites) }
+  claim if tree_in(@save.text) is some(found) {
+    every kite in found.kites { is_among(kite, @tree.kites) }
   }
   // A loss names only kites that its tree has, and that the album lacks.
   claim every loss in @losses {
@@ -45,41 +43,32 @@ pub spec fn is_among(kite: Kite, kites: [Kite]) -> Bool {
   any other in kites { other.word == kite.word and other.flown_on == kite.flown_on }
 }
 
-pub fn tree_in(text: Text?) -> Tree? { json.try_decode<Tree>(try text) }
-
-pub fn WorkingCopy.new(text: Text?, earlier: Tree?, today: DayNumber) -> WorkingCopy {
-  found = tree_in(text)
-  saved: Tree? = if found is none { earlier } else { found }
-  is_damaged = text is not none and found is none
-  WorkingCopy { tree: saved else Tree(today), text, is_damaged, saved }
+pub fn WorkingCopy.new(save: Save, today: DayNumber) -> WorkingCopy {
+  WorkingCopy { tree: save.tree else Tree(today), save }
 }
 
 pub fn WorkingCopy.unsaved(self) -> List<Kite> {
   // Each kite of the tree is either one that a reload would find, or else is listed.
   claim every kite: Kite {
     result.has(kite)
-      == (@tree.kites.has(kite) and not (@saved is some(saved) and is_among(kite, saved.kites)))
+      == (@tree.kites.has(kite) and not (@save.tree is some(saved) and is_among(kite, saved.kites)))
   }
 
-  saved = @saved else return @tree.kites
+  saved = @save.tree else return @tree.kites
   kites_not_in(@tree.kites, saved.kites)
 }
 
 // Until a tree has a save or a kite, it has no past, and so no wind.
-pub fn WorkingCopy.is_new(self) -> Bool { @saved is none and @tree.kites.is_empty() }
+pub fn WorkingCopy.is_new(self) -> Bool { @save.tree is none and @tree.kites.is_empty() }
 
 pub fn WorkingCopy.plant_if_new(edit self, today: DayNumber) {
   if @is_new() { @tree = Tree(today) }
 }
 
-pub fn WorkingCopy.has_read(self, text: Text?, earlier: Tree?) -> Bool {
-  text == @text and (text is not none or earlier == @saved)
-}
-
 // Takes in a save that has been changed by something other than this tab.
-pub fn WorkingCopy.read(edit self, text: Text?, earlier: Tree?) {
+pub fn WorkingCopy.read(edit self, newest: Save) {
   // A tab with no unsaved kite follows the saved tree, whatever it has failed to save.
-  claim if (old self).unsaved().is_empty() and tree_in(text) is some(found) {
+  claim if (old self).unsaved().is_empty() and tree_in(newest.text) is some(found) {
     @tree == found and not @has_failed
   }
 
@@ -89,19 +78,18 @@ pub fn WorkingCopy.read(edit self, text: Text?, earlier: Tree?) {
   }
 
   // No day is visited here but the one that the save has.
-  claim @tree.today == old @tree.today or (@saved is some(saved) and @tree.today == saved.today)
+  claim @tree.today == old @tree.today or (@save.tree is some(saved) and @tree.today == saved.today)
 
-  newest = WorkingCopy(text, earlier, @tree.today)
-  is_gone = text is none and @text is not none
-  kept: Tree? = match newest.saved {
+  is_gone = newest.text is none and @save.text is not none
+  kept: Tree? = match newest.tree {
     some(saved) if not newest.is_damaged and not is_gone => @going_on_from(saved)
     else => @tree
   }
 
   has_failed = @has_failed and kept is not none
-  tree = kept else newest.tree
+  tree = kept else newest.tree else Tree(@tree.today)
   losses = without(@losses + [Loss { kites: @tree.kites, tree: @tree }], tree.kites)
-  self = WorkingCopy { ..newest, tree, has_failed, losses }
+  self = WorkingCopy { tree, save: newest, has_failed, losses }
 }
 
 // What's left to tell of the `losses`, if these `kites` need no notice.
@@ -132,9 +120,7 @@ pub fn WorkingCopy.grow<E>(edit self, change: pure fn(edit Tree) fails E) -> Boo
 pub fn WorkingCopy.note_saved(edit self, text: Str) {
   proved require json.spells(text, @tree)
 
-  @text = text
-  @is_damaged = false
-  @saved = @tree
+  @save = Save.written(@tree, text)
   @has_failed = false
 }
 
@@ -144,9 +130,7 @@ pub fn WorkingCopy.note_failure(edit self) { @has_failed = true }
 pub fn WorkingCopy.after_restore(self, restored: Tree) -> WorkingCopy {
   WorkingCopy {
     tree: restored,
-    text: json.encode(restored),
-    is_damaged: false,
-    saved: restored,
+    save: Save.written(restored, json.encode(restored)),
     losses: without(@losses, restored.kites),
   }
 }
