@@ -16,29 +16,35 @@ import ./notices { Notices }
 import ./past_desk { PastDesk }
 import ./play
 import ./practice
+import ./restoring
 import ./scene { Scene }
 import ./tree { Tree }
 import ./working_copy { WorkingCopy }
 
 // Only restoring a backup can replace the visitor's own tree. Otherwise it's only written by
-// `keepsake.grow_and_save`, which lets it do nothing but grow, and only today's visit, today's kite and the
-// last visit's wind go through there.
+// `keepsake.grow_and_save`, which lets it do nothing but grow, and only today's visit, today's kite
+// and the last visit's wind go through there.
 claim never uses Storage.set except [
   keepsake.grow_and_save,
-  keepsake.restore,
+  restoring.restore,
   practice.save,
   practice.start_over,
 ]
 
-claim never uses keepsake.restore except [backup_buttons.restore_backup]
+claim never uses restoring.restore except [backup_buttons.restore_backup]
 
 // A restore is only allowed to drop kites after a yes.
-claim before keepsake.restore(_, agreed) { agreed.is_empty() or dialog.confirm returned true }
-claim never uses keepsake.grow_and_save except [keepsake.visit_today, keepsake.fly, keepsake.blow_due_wind]
+claim before restoring.restore(_, agreed) { agreed.is_empty() or dialog.confirm returned true }
+
+claim never uses keepsake.grow_and_save except [
+  keepsake.visit_today,
+  keepsake.fly,
+  keepsake.blow_due_wind,
+]
 
 // A kite only counts as saved once storage has taken it, and only a restore can drop one untold.
 claim before WorkingCopy.note_saved(_, text) { Storage.set_if_unchanged(value: text) returned true }
-claim never uses WorkingCopy.after_restore except [keepsake.restore]
+claim never uses WorkingCopy.after_restore except [restoring.restore]
 
 // Days away never damage the tree, so nothing visits a day but opening the page, spelling, flying a
 // kite and restoring a backup.

@@ -1,6 +1,5 @@
 // When and where the visitor's tree is saved, and what becomes of another release's save.
 import json
-import page
 import test_tabs { open_tab, role, wait }
 import ./browsing { come_back, kites_drawn, open_on, open_with }
 import ./samples { after_its_wind, lone_mouse, march, mouse_and_self }
@@ -41,44 +40,6 @@ test "an earlier release's tree is carried over once, and is left as it was" wit
   expect kites_drawn(tab) == ["MOUSE", "SELF"] and tab.count(role(:alert)) == 0
   expect tab.stored(:unsent, "tree") == json.encode(mouse_and_self())
   expect tab.stored(:local, "tree") == earlier
-}
-
-// Storage that has room for short texts, but not for a tree.
-type NearlyFull { texts: Map<Text, Text> = Map() }
-
-NearlyFull is Storage {
-  fn get(self, _area: page.StorageArea, key: Str) -> Text? { @texts.get(key) }
-
-  fn set(edit self, _area: page.StorageArea, key: Str, value: Str?) -> Bool {
-    if value is some(text) { @texts[key] = text } else { _ = @texts.swap_remove(key) }
-    true
-  }
-
-  fn set_if_unchanged(
-    edit self,
-    _area: page.StorageArea,
-    _key: Str,
-    _old: Str?,
-    _value: Str,
-  ) -> Bool {
-    false
-  }
-
-  fn keys(self, _area: page.StorageArea) -> List<Text> { @texts.keys().sorted() }
-  fn get_file(self, _key: Str) -> Storage.get_file { :missing }
-  fn set_file(self, _key: Str, _file: File?) -> Bool { false }
-  fn files(self, _prefix: Str) -> List<(Text, File)>? { [] }
-}
-
-test "a restore that sets damaged text aside, and then finds no room, puts back what was there" {
-  set_aside: Text? = each(none, some("older scribble"))
-  with Storage = NearlyFull {} {
-    _ = Storage.set(:unsent, "tree", "scribble")
-    _ = Storage.set(:unsent, "tree.unread", set_aside)
-    expect write_backup(mouse_and_self(), march(6), []) fails :not_saved
-    expect Storage.get(:unsent, "tree") == "scribble"
-    expect Storage.get(:unsent, "tree.unread") == set_aside
-  }
 }
 
 test "a save that has more than this release knows of is set aside when it's replaced"

@@ -1,9 +1,9 @@
 // Looking back at a past day of the tree that's on show.
 import time { DayNumber }
-import ./keepsake
 import ./order { OrderedTree }
 import ./past { Past }
 import ./play
+import ./restore_signal
 
 live ordered = OrderedTree(play.tree)
 pub live past = Past.of(@ordered)
@@ -67,7 +67,7 @@ task step_on {
 }
 
 task end_at_restore {
-  restart on keepsake.latest_restore
+  restart on restore_signal.mark
 
   if @is_on { end() }
 }

@@ -2,15 +2,12 @@
 import locale
 import ./backup_buttons { SaveButton }
 import ./keepsake
+import ./recovery { Fallback }
 import ./wording
 import ./working_copy { Loss }
 
 pub view Notices() {
-  if keepsake.recovery is some(recovery) {
-    <p class="alert warning" role="alert">
-      "The tree that was saved in this browser couldn't be read, so this is {recovery.label}."
-    </p>
-  }
+  if recovery.fallback is some(fallback) { <Damaged fallback={fallback}/> }
   <div class="notices">
     if not keepsake.unsaved.is_empty() { <Unsaved/> }
     if keepsake.has_save_failed { <Failure/> }
@@ -18,6 +15,17 @@ pub view Notices() {
       <GivenUp loss={loss} on.dismiss={keepsake.dismiss(number)}/>
     }
   </div>
+}
+
+view Damaged(fallback: Fallback) {
+  left = match fallback {
+    :new_tree => "a new one"
+    :last_copy => "the last copy that could be"
+  }
+
+  <p class="alert warning" role="alert">
+    "The tree that was saved in this browser couldn't be read, so this is {left}."
+  </p>
 }
 
 view Failure() {

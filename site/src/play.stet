@@ -7,6 +7,7 @@ import ./keepsake
 import ./look
 import ./outlook { Outlook }
 import ./practice
+import ./restoring
 import ./spelling { Spelling }
 import ./tree { Kite, Tree }
 import ./wording
@@ -111,7 +112,7 @@ fn with_gust(save: fn()) {
 }
 
 pub fn restore(brought: Tree, agreed: [Kite]) {
-  keepsake.restore(brought, agreed)
+  restoring.restore(brought, agreed)
   if look.is_on { look.end() }
   did_wind_blow = keepsake.current.blown.size > brought.blown.size
   if did_wind_blow and @mode == :own { show_gust() } else { show_gust.stop() }

@@ -1,5 +1,5 @@
 // Restoring a backup on the page. Which backups may be taken is in backup.tests.
-import json
+import page
 import test_tabs { BrowserTab, css, open_tab, role, wait }
 import ./backup
 import ./browsing {
@@ -10,8 +10,6 @@ import ./samples {
   Visit, after_its_wind, make_visit, march, mouse_and_self, self_just_flown, visited_on,
 }
 import ./tree { Tree, visited }
-
-with test_tabs
 
 const unreadable = "That file isn't a backup that can be read."
 const restored_two = "Your tree was restored. Its album has 2 kites."
@@ -26,7 +24,7 @@ fn expect_self_restored_on_the_20th(tab: BrowserTab) {
   expect kites_drawn(tab) == ["MOUSE", "SELF", "HOSE"]
 }
 
-test "a backup that's restored days later meets only the wind of its own date" {
+test "a backup that's restored days later meets only the wind of its own date" with test_tabs {
   tab = open_on(march(20))
   tab.type("Today’s word", "hose")
   expect tab.is_disabled("Fly this kite")
@@ -34,7 +32,7 @@ test "a backup that's restored days later meets only the wind of its own date" {
   expect_self_restored_on_the_20th(tab)
 }
 
-test "the wind of a backup's own date can take its kites" {
+test "the wind of a backup's own date can take its kites" with test_tabs {
   tab = open_on(march(20))
   restore_from_album(tab, backup.write(mouse_and_self()))
   expect reports(tab) == [restored_two]
@@ -42,14 +40,15 @@ test "the wind of a backup's own date can take its kites" {
     == ["SELF Mar 5, 2027 Blew away Mar 6, 2027 1", "MOUSE Mar 4, 2027 Blew away Mar 6, 2027 2"]
 }
 
-test "a backup from a later date meets no wind" {
+test "a backup from a later date meets no wind" with test_tabs {
   tab = open_on(march(2))
   restore_from_album(tab, backup.write(mouse_and_self()))
   expect text_of(tab, "#day") == "Tuesday, March 2, 2027" and kites_drawn(tab) == ["MOUSE", "SELF"]
   expect tab.count(css(".gust")) == 0
 }
 
-test "a backup is refused unless it has more kites, and a later one is taken without asking" {
+test "a backup is refused unless it has more kites, and a later one is taken without asking"
+    with test_tabs {
   set_time_limit(120s)
   home = open_with(self_just_flown())
   phone = open_tab("/", browser: "phone")
@@ -73,7 +72,7 @@ test "a backup is refused unless it has more kites, and a later one is taken wit
   expect phone.is_visible("FAIL is in the tree.")
 }
 
-test "the page asks before it drops a kite, and the same file can be chosen again" {
+test "the page asks before it drops a kite, and the same file can be chosen again" with test_tabs {
   tab = open_on(march(20))
   fly(tab, "host")
   saved = tab.stored(:unsent, "tree")
@@ -89,7 +88,7 @@ test "the page asks before it drops a kite, and the same file can be chosen agai
   expect_self_restored_on_the_20th(tab)
 }
 
-test "the page names a few of the kites that it would drop, and counts the rest" {
+test "the page names a few of the kites that it would drop, and counts the rest" with test_tabs {
   set_time_limit(120s)
   tab = fly_five_kites()
   six_kites = visited_on([
@@ -105,7 +104,7 @@ test "the page names a few of the kites that it would drop, and counts the rest"
     == "After your visit on Mar 13, the E wind took no kite. The air has been still since."
 }
 
-test "a file that isn't a sound backup is refused, and changes nothing" {
+test "a file that isn't a sound backup is refused, and changes nothing" with test_tabs {
   set_time_limit(120s)
   tab = open_on(march(5))
   saved = tab.stored(:unsent, "tree")
@@ -126,7 +125,8 @@ test "a file that isn't a sound backup is refused, and changes nothing" {
   }
 }
 
-test "a lost tree is restored from beside the welcome, with that day's kite still flown" {
+test "a lost tree is restored from beside the welcome, with that day's kite still flown"
+    with test_tabs {
   tab = open_on(march(5))
   choose_file(tab, backup.write(self_just_flown()))
   expect reports(tab) == [restored_two] and tab.count(css("dialog, .gust")) == 0
@@ -138,7 +138,8 @@ test "a lost tree is restored from beside the welcome, with that day's kite stil
   }
 }
 
-test "a restore can be asked for, agreed to and acknowledged by keyboard, on a small phone" {
+test "a restore can be asked for, agreed to and acknowledged by keyboard, on a small phone"
+    with test_tabs {
   set_time_limit(120s)
   tab = open_on(march(20))
   tab.resize(340, 700)
@@ -161,7 +162,8 @@ test "a restore can be asked for, agreed to and acknowledged by keyboard, on a s
   expect reports(tab) == []
 }
 
-test "a restore visits the date on which it's agreed to, and a canceled one visits none" {
+test "a restore visits the date on which it's agreed to, and a canceled one visits none"
+    with test_tabs {
   tab = open_on(march(20))
   fly(tab, "host")
   wait(15h - 10s)
@@ -176,7 +178,7 @@ test "a restore visits the date on which it's agreed to, and a canceled one visi
   }
 }
 
-test "a tree of five years comes back in another browser just as it was" {
+test "a tree of five years comes back in another browser just as it was" with test_tabs {
   set_time_limit(300s)
 
   // Its last day is the one that a test's clock starts on.
@@ -204,10 +206,48 @@ test "a tree of five years comes back in another browser just as it was" {
   expect kites_drawn(phone) == kites_drawn(home) and phone.is_disabled("Later")
 }
 
-test "a backup whose dates are at either end of the calendar is restored and shown" {
+test "a backup whose dates are at either end of the calendar is restored and shown" with test_tabs {
   day = each(-719_528, 2_932_896)
   tab = open_on(march(5))
   restore_from_album(tab, backup.write(self_just_flown()).replace("{march(5)}", "{day}"))
   expect reports(tab) == [restored_two] and text_of(tab, "#day") == "Friday, March 5, 2027"
   expect album(tab, cells: ".name") == ["SELF", "MOUSE"] and tab.count(role(:alert)) == 0
+}
+
+// Storage that has room for short texts, but not for a tree.
+type NearlyFull { texts: Map<Text, Text> = Map() }
+
+NearlyFull is Storage {
+  fn get(self, _area: page.StorageArea, key: Str) -> Text? { @texts.get(key) }
+
+  fn set(edit self, _area: page.StorageArea, key: Str, value: Str?) -> Bool {
+    if value is some(text) { @texts[key] = text } else { _ = @texts.swap_remove(key) }
+    true
+  }
+
+  fn set_if_unchanged(
+    edit self,
+    _area: page.StorageArea,
+    _key: Str,
+    _old: Str?,
+    _value: Str,
+  ) -> Bool {
+    false
+  }
+
+  fn keys(self, _area: page.StorageArea) -> List<Text> { @texts.keys().sorted() }
+  fn get_file(self, _key: Str) -> Storage.get_file { :missing }
+  fn set_file(self, _key: Str, _file: File?) -> Bool { false }
+  fn files(self, _prefix: Str) -> List<(Text, File)>? { [] }
+}
+
+test "a restore that sets damaged text aside, and then finds no room, puts back what was there" {
+  set_aside: Text? = each(none, some("older scribble"))
+  with Storage = NearlyFull {} {
+    _ = Storage.set(:unsent, "tree", "scribble")
+    _ = Storage.set(:unsent, "tree.unread", set_aside)
+    expect write_backup(mouse_and_self(), march(6), []) fails :not_saved
+    expect Storage.get(:unsent, "tree") == "scribble"
+    expect Storage.get(:unsent, "tree.unread") == set_aside
+  }
 }

@@ -15,7 +15,11 @@ pub fn tree_in(text: Text?) -> Tree? { json.try_decode<Tree>(try text) }
 
 pub fn Save.new(text: Text?, earlier: Tree? = none) -> Save {
   found = tree_in(text)
-  Save { text, is_damaged: text is not none and found is none, tree: if found is none { earlier } else { found } }
+  Save {
+    text,
+    is_damaged: text is not none and found is none,
+    tree: if found is none { earlier } else { found },
+  }
 }
 
 // The save once `tree` has been written as `text`.

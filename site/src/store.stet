@@ -24,7 +24,10 @@ pub fn overwrite(was: Save, text: Str) -> Bool {
 
 // A later release may have saved more than this one knows of.
 pub fn set_aside_if_from_later_release(was: Save) {
-  if was.text is some(text) and was.tree is some(known) and not was.is_damaged and json.encode(known) != text {
+  if was.text is some(text)
+      and was.tree is some(known)
+      and not was.is_damaged
+      and json.encode(known) != text {
     _ = Storage.set(:unsent, replaced_key, text)
   }
 }

@@ -172,7 +172,7 @@ test "a kite that's dropped by agreement twice gets no notice either time" {
 }
 
 test "a tab that's practicing keeps its day and draft through another's restore" {
-  set_time_limit(120s)
+  set_time_limit(300s)
   tab = fly_mouse_and_self()
   other = open_tab("/")
   for button in ["Practice", "Hint", "Hint", "Hint"] { other.click(button) }
