@@ -10,7 +10,7 @@ import ./keepsake
 import ./kite_art { KiteIcon }
 import ./look
 import ./past { Past }
-import ./play
+import ./present
 import ./records
 import ./scene { PictureButton }
 import ./tree { Kite }
@@ -38,11 +38,11 @@ fn entries_for(kites: [Kite], winds_weathered: [Int]) -> List<Entry> {
 
 fn status(entry: Entry) -> Text {
   night = entry.lost_on else return "In the tree"
-  "Blew away {play.day_name(night.day_number(), :medium)}"
+  "Blew away {present.day_name(night.day_number(), :medium)}"
 }
 
 pub view Album(on.close) {
-  live entries = entries_for(play.tree.kites, look.winds_weathered)
+  live entries = entries_for(present.tree.kites, present.winds_weathered)
   live columns = [
     data_table.column("word", "Kite"),
     data_table.column("flown_on", "Flown"),
@@ -58,24 +58,24 @@ pub view Album(on.close) {
   }
 
   fn open_row(entry: Entry) {
-    open_day(play.tree.kites.find_where(kite => kite.flown_on == entry.flown_on) else return)
+    open_day(present.tree.kites.find_where(kite => kite.flown_on == entry.flown_on) else return)
   }
 
   <dialog.Dialog class="album" aria-labelledby="album" on.close={on.close()}>
     <header>
       <h2 id="album">
-        if play.mode == :own { "Your album" } else { "Practice album" }
+        if present.mode == :own { "Your album" } else { "Practice album" }
       </h2>
       <PictureButton/>
       <button class="ghost icon" aria-label="Close the album" autofocus on.click={on.close()}>
         <Icon name={icons.x}/>
       </button>
     </header>
-    match look.past {
+    match present.past {
       some(past) => if not past.days.is_empty() { <Records past={past} on.open={open_day(value)}/> }
       none => <p class="no-past">"This tree's past can't be shown."</p>
     }
-    if play.mode == :own {
+    if present.mode == :own {
       <div class="backups">
         <p>"Your tree is kept only in this browser."</p>
         <SaveButton tree={keepsake.last_visited}/>
@@ -91,19 +91,19 @@ pub view Album(on.close) {
         match field {
           "word" => <span class="name">
             <KiteIcon word={entry.word} day={entry.flown_on} size={34}/>
-            if look.past is none {
+            if present.past is none {
               {entry.word}
             } else {
               <button
                 class="plain row-link"
-                aria-label="{entry.word}’s day, {play.day_name(entry.flown_on, :medium)}"
+                aria-label="{entry.word}’s day, {present.day_name(entry.flown_on, :medium)}"
                 on.click={open_row(entry)}
               >
                 {entry.word}
               </button>
             }
           </span>
-          "flown_on" => "{play.day_name(entry.flown_on, :medium)}"
+          "flown_on" => "{present.day_name(entry.flown_on, :medium)}"
           "lost_on" => "{status(entry)}"
           else => "{@table.cell_text(entry, field)}"
         }
@@ -119,14 +119,14 @@ view Records(past: Past, on.open: Size) {
       <Record
         title="Fullest tree"
         figure={wording.kites(past.days[day].up.size)}
-        holder={play.day_name(past.present.kites[day].flown_on, :medium)}
+        holder={present.day_name(past.present.kites[day].flown_on, :medium)}
         on.open={on.open(day)}
       />
     }
-    if records.longest_flight(look.winds_weathered) is some(day) {
+    if records.longest_flight(present.winds_weathered) is some(day) {
       <Record
         title="Longest flight"
-        figure={look.winds_weathered[day].with_noun("wind", "winds")}
+        figure={present.winds_weathered[day].with_noun("wind", "winds")}
         holder={past.present.kites[day].word}
         on.open={on.open(day)}
       />
@@ -135,7 +135,7 @@ view Records(past: Past, on.open: Size) {
       <Record
         title="Worst wind"
         figure="Took {wording.kites(wind.kites_lost.size)}"
-        holder="{Char(almanac.wind_on(wind.night))}, on {play.day_name(wind.night, :medium)}"
+        holder="{Char(almanac.wind_on(wind.night))}, on {present.day_name(wind.night, :medium)}"
         on.open={on.open(day)}
       />
     }

@@ -6,16 +6,20 @@ import widgets/toasts
 import ./album { Album }
 import ./backup_buttons
 import ./calendar
+import ./chosen
 import ./composer
 import ./desk { Desk }
+import ./draft
+import ./gust
 import ./help { Help }
 import ./keepsake
 import ./kite_card { KiteCard }
 import ./look
 import ./notices { Notices }
+import ./open_page
 import ./past_desk { PastDesk }
-import ./play
 import ./practice
+import ./present
 import ./restoring
 import ./scene { Scene }
 import ./tree { Tree }
@@ -48,7 +52,7 @@ claim never uses WorkingCopy.after_restore except [restoring.restore]
 
 // Days away never damage the tree, so nothing visits a day but opening the page, spelling, flying a
 // kite and restoring a backup.
-claim never uses keepsake.visit_today except [play.arrive, play.type_word, play.toggle_tile]
+claim never uses keepsake.visit_today except [open_page.arrive, draft.type_word, draft.toggle_tile]
 
 // The page only shows a date, or flies the visitor's kite on one, that the clock has just given.
 claim before calendar.move_to(day) { calendar.read_clock returned day }
@@ -57,7 +61,9 @@ claim before Tree.fly_on(_, day, _) { calendar.read_clock returned day }
 view Page() {
   <main
     class="page light"
-    on.keydown={if event.key == "Escape" { play.choose(none) } else { composer.hear_key(event) }}
+    on.keydown={
+      if event.key == "Escape" { chosen.set_kite(none) } else { composer.hear_key(event) }
+    }
   >
     <Masthead/>
     <Notices/>
@@ -66,7 +72,7 @@ view Page() {
       <div id="frame" class="frame" class.past={look.is_on}>
         <Zoomable label="Picture of the tree" most={4.0}><Scene/></Zoomable>
         if look.is_on { <p class="past-mark">"The past"</p> }
-        if play.chosen_kite is some(number) { <KiteCard number={number}/> }
+        if chosen.kite is some(number) { <KiteCard number={number}/> }
       </div>
     </tabs.Panel>
     <dialog.ConfirmDialog/>
@@ -78,14 +84,20 @@ view Masthead() {
   var is_album_open = false
   var is_help_open = false
 
+  fn switch_to(mode: present.Mode) {
+    if mode != present.mode { look.end() }
+    present.switch_to(mode)
+    gust.end()
+  }
+
   <header>
     <h1><img src="/kite.svg" alt=""/>"A Kite a Day"</h1>
     <tabs.Tabs
       id="trees"
       aria-label="Trees"
-      items={play.Mode.all}
-      selected={play.mode}
-      on.select={play.switch_to(value)}
+      items={present.Mode.all}
+      selected={present.mode}
+      on.select={switch_to(value)}
     >
       view label(mode) { {mode.label} }
     </tabs.Tabs>

@@ -4,8 +4,11 @@ import uploads
 import widgets/dialog
 import widgets/toasts
 import ./backup { Counts, Obstacle }
+import ./gust
 import ./keepsake
-import ./play
+import ./look
+import ./present
+import ./restoring
 import ./tree { Kite, Tree }
 import ./wording
 
@@ -45,7 +48,10 @@ action restore_backup(file: File) {
 }
 
 fn try_to_restore(brought: Tree, agreed: [Kite]) -> Obstacle? {
-  play.restore(brought, agreed) catch obstacle { return obstacle }
+  restoring.restore(brought, agreed) catch obstacle { return obstacle }
+  if look.is_on { look.end() }
+  did_wind_blow = keepsake.winds_blown > brought.blown.size
+  if did_wind_blow and present.mode == :own { gust.show() } else { gust.end() }
   none
 }
 

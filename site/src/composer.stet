@@ -1,11 +1,12 @@
 // The rack, and the field in which today's word is spelled.
 import icons { Icon }
 import random
-import ./play
+import ./draft
+import ./present
 import ./wording
 
 pub view Composer() {
-  <form class="composer" on.submit={play.fly()}>
+  <form class="composer" on.submit={draft.fly()}>
     <input
       id="word"
       aria-label="Today’s word"
@@ -15,24 +16,24 @@ pub view Composer() {
       autocapitalize="characters"
       spellcheck="false"
       maxlength="12"
-      value={play.word}
-      on.input={play.type_word(value)}
+      value={draft.word}
+      on.input={draft.type_word(value)}
     />
-    <Rack key={play.tree.today}/>
+    <Rack key={present.tree.today}/>
     <p id="verdict" role="status">
-      if play.refusal is some(refusal) {
-        {wording.explain(refusal, play.rack)}
+      if draft.refusal is some(refusal) {
+        {wording.explain(refusal, draft.rack)}
       } else {
-        <b>{wording.catches(play.tree, play.tree.knots_for(play.word))}</b>
-        " {wording.prospects(play.tree, play.week)}"
+        <b>{wording.catches(present.tree, present.tree.knots_for(draft.word))}</b>
+        " {wording.prospects(present.tree, draft.week)}"
       }
     </p>
-    <button class="primary" disabled={play.refusal is not none}>"Fly this kite"</button>
+    <button class="primary" disabled={draft.refusal is not none}>"Fly this kite"</button>
   </form>
 }
 
 view Rack() {
-  var order = List.filled_by(play.rack.size, tile => Size(tile))
+  var order = List.filled_by(draft.rack.size, tile => Size(tile))
 
   fn shuffle() {
     var dice = random.new(Random.below(1_000_000))
@@ -44,10 +45,10 @@ view Rack() {
       <button
         type="button"
         class="plain tile"
-        aria-pressed={play.draft.has_tile(tile)}
-        on.click={play.toggle_tile(tile)}
+        aria-pressed={draft.letters.has_tile(tile)}
+        on.click={draft.toggle_tile(tile)}
       >
-        "{Char(play.rack[tile])}"
+        "{Char(draft.rack[tile])}"
       </button>
     }
   </div>
@@ -55,14 +56,14 @@ view Rack() {
     <button type="button" class="ghost small" on.click={shuffle()}>
       <Icon name={icons.shuffle}/>"Shuffle"
     </button>
-    <button type="button" class="ghost small" on.click={play.hint()}>
+    <button type="button" class="ghost small" on.click={draft.hint()}>
       <Icon name={icons.lightbulb}/>"Hint"
     </button>
     <button
       type="button"
       class="ghost small"
-      disabled={play.word.is_empty()}
-      on.click={play.type_word("")}
+      disabled={draft.word.is_empty()}
+      on.click={draft.type_word("")}
     >
       <Icon name={icons.eraser}/>"Clear"
     </button>
@@ -71,11 +72,11 @@ view Rack() {
 
 // A word can be typed without first finding the field.
 pub fn hear_key(press: KeyEvent) {
-  if press.in_text_field or press.ctrl or press.alt or press.meta or not play.can_fly { return }
+  if press.in_text_field or press.ctrl or press.alt or press.meta or not draft.can_spell { return }
   if press.key == "Backspace" {
-    play.type_word(play.word.first_bytes(max(play.word.size - 1, 0)))
+    draft.type_word(draft.word.first_bytes(max(draft.word.size - 1, 0)))
   } else if press.key.bytes is ['a'..='z' | 'A'..='Z'] {
-    play.type_word(play.word + press.key)
+    draft.type_word(draft.word + press.key)
   } else {
     return
   }

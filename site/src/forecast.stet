@@ -1,27 +1,29 @@
 // The week's winds, and the kites that they'll take.
 import locale
+import ./chosen
+import ./draft
 import ./keepsake
 import ./kite_art { KiteIcon }
 import ./outlook { Night, Risk }
-import ./play
+import ./present
 import ./wording
 
 const most_risks = 5
 
-live risks = outlook.risks(play.tree)
+live risks = outlook.risks(present.tree)
 
 pub view Forecast() {
   <section class="forecast" aria-labelledby="winds">
     <h3 id="winds">"Each night’s wind frays one letter"</h3>
     <div class="nights">
-      for ahead, night in play.week.nights key ahead { <NightButton ahead={ahead} night={night}/> }
+      for ahead, night in draft.week.nights key ahead { <NightButton ahead={ahead} night={night}/> }
     </div>
-    <p id="night">{wording.night_ahead(play.tree, play.week, play.night_shown, play.word)}</p>
-    if play.mode == :own and keepsake.does_wind_need_visit {
+    <p id="night">{wording.night_ahead(present.tree, draft.week, chosen.night, draft.word)}</p>
+    if present.mode == :own and keepsake.does_wind_need_visit {
       <p id="proviso">"Tonight’s wind blows only if you spell or reload today."</p>
     }
   </section>
-  if not @risks.is_empty() { <ComingLoose key={(play.mode, play.tree.today)}/> }
+  if not @risks.is_empty() { <ComingLoose key={(present.mode, present.tree.today)}/> }
 }
 
 view ComingLoose() {
@@ -47,15 +49,15 @@ view NightButton(ahead: Size, night: Night) {
   <button
     class="plain night"
     class.harmful={not night.kites_lost.is_empty()}
-    aria-label="The wind {wording.when(play.tree.today, ahead)}: {@letter}"
-    aria-pressed={play.night_shown == ahead}
-    on.click={play.show_night(ahead)}
+    aria-label="The wind {wording.when(present.tree.today, ahead)}: {@letter}"
+    aria-pressed={chosen.night == ahead}
+    on.click={chosen.set_night(ahead)}
   >
     <small>
       if ahead == 0 {
         "Tonight"
       } else {
-        {locale.date(wording.date_of(play.tree.today + ahead), :short_weekday)}
+        {locale.date(wording.date_of(present.tree.today + ahead), :short_weekday)}
       }
     </small>
     <b>{@letter}</b>
@@ -65,9 +67,9 @@ view NightButton(ahead: Size, night: Night) {
 
 view RiskRow(risk: Risk) {
   // This is later than the risk's own night if the draft has caught the kite.
-  live last_night = play.week.last_night_of(risk.kite)
+  live last_night = draft.week.last_night_of(risk.kite)
 
-  kite = play.tree.kites.get(risk.kite) else return
+  kite = present.tree.kites.get(risk.kite) else return
 
   <li>
     <KiteIcon word={kite.word} day={kite.flown_on} size={26}/>
@@ -76,7 +78,7 @@ view RiskRow(risk: Risk) {
         {kite.word}
       </button>
       if @last_night is some(night) {
-        " goes {wording.when(play.tree.today, night)}"
+        " goes {wording.when(present.tree.today, night)}"
       } else {
         " lasts the week"
       }
@@ -91,6 +93,6 @@ view RiskRow(risk: Risk) {
 
 // On a phone, the picture is out of sight from this list.
 fn find(kite: Size) {
-  play.choose(kite)
+  chosen.set_kite(kite)
   Window.scroll_into_view("frame")
 }

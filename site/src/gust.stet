@@ -1,4 +1,15 @@
 // The night's wind, as it's seen once on the next morning.
+import ./look
+
+pub live is_on = show.running and not look.is_on
+
+pub action show() {
+  restart if running
+
+  await sleep(4s)
+}
+
+pub fn end() { show.stop() }
 
 pub view Gust(letter: u8) {
   <g class="gust" aria-hidden="true">

@@ -43,7 +43,7 @@ pub live unsaved = @working.unsaved()
 pub live losses = @working.losses
 
 // A tab that was asleep may have missed both a new date and another tab's saves.
-fn catch_up() {
+pub fn catch_up() {
   calendar.move_to(calendar.read_clock())
   read_save()
 }
@@ -119,19 +119,4 @@ fn write_tree(edit own: WorkingCopy) {
   if not store.overwrite(own.save, text) { return own.note_failure() }
   store.set_aside_if_from_later_release(own.save)
   own.note_saved(text)
-}
-
-task catch_up_regularly {
-  loop {
-    await sleep(30s)
-    catch_up()
-  }
-}
-
-// Timers stop while a device is asleep.
-task catch_up_on_return {
-  loop {
-    await Window.wait_for(["visibilitychange", "focus"])
-    catch_up()
-  }
 }

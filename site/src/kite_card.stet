@@ -1,14 +1,16 @@
 // What holds the chosen kite, and how long it has, or on a past day what became of it.
 import icons { Icon }
 import ./chain
+import ./chosen
+import ./draft
 import ./look
-import ./play
+import ./present
 import ./wording
 
 fn fate(number: Size) -> Text {
-  if not look.is_on { return wording.fate(play.tree, play.week, number) }
-  night = play.tree.kites[number].lost_on else return "It’s still in the tree."
-  "It blew away on {play.day_name(night, :long)}."
+  if not look.is_on { return wording.fate(present.tree, draft.week, number) }
+  night = present.tree.kites[number].lost_on else return "It’s still in the tree."
+  "It blew away on {present.day_name(night, :long)}."
 }
 
 pub view KiteCard(number: Size) {
@@ -19,14 +21,14 @@ pub view KiteCard(number: Size) {
   <aside class="kite-card" aria-label="About {kite.word}" aria-live="polite">
     <p class="chain">
       <b>{kite.word}</b>
-      for link in play.chosen_chain {
+      for link in chosen.links {
         <span class="pair">" {link.knot.pair.text()} "</span>
         <b>{look.tree.word_on(link.to)}</b>
       }
       " branch"
     </p>
     <p class="details">"It has {@own_knots.size.with_noun("knot", "knots")}. {fate(number)}"</p>
-    <button class="ghost icon" aria-label="Close" on.click={play.choose(none)}>
+    <button class="ghost icon" aria-label="Close" on.click={chosen.set_kite(none)}>
       <Icon name={icons.x}/>
     </button>
   </aside>

@@ -1,19 +1,14 @@
-// Looking back at a past day of the tree that's on show.
+// Looking back at a past day of today's tree.
 import time { DayNumber }
-import ./order { OrderedTree }
-import ./past { Past }
-import ./play
+import ./chosen
+import ./present
 import ./restore_signal
-
-live ordered = OrderedTree(play.tree)
-pub live past = Past.of(@ordered)
-pub live winds_weathered = @ordered.winds_weathered()
 
 // The day is known by its date, so that it's never taken for a day of another tree.
 var date: DayNumber? = none
 
 // The number of the day that's on show, or none if that's today.
-pub live day: Size? = if @date is some(date) and @past is some(past) {
+pub live day: Size? = if @date is some(date) and present.past is some(past) {
   past.present.kites.find_where(kite => kite.flown_on == date)
 } else {
   none
@@ -21,13 +16,14 @@ pub live day: Size? = if @date is some(date) and @past is some(past) {
 
 pub live is_on = @day is not none
 
-pub live tree = if @day is some(day) and @past is some(past) {
+// The tree in the picture.
+pub live tree = if @day is some(day) and present.past is some(past) {
   past.tree_on(day)
 } else {
-  play.tree
+  present.tree
 }
 
-pub live is_at_last = @day == play.tree.kites.size - 1
+pub live is_at_last = @day == present.tree.kites.size - 1
 
 pub var is_playing = false
 
@@ -35,7 +31,7 @@ pub fn open(number: Size) {
   claim never uses Storage.set
 
   @is_playing = false
-  show(play.tree.kites[number].flown_on)
+  show(present.tree.kites[number].flown_on)
 }
 
 pub fn end() {
@@ -49,7 +45,7 @@ pub fn play_or_pause() { @is_playing = not @is_playing }
 
 fn show(wanted: DayNumber?) {
   @date = wanted
-  play.choose(none)
+  chosen.set_kite(none)
 }
 
 task step_on {
@@ -59,7 +55,7 @@ task step_on {
 
   loop {
     await sleep(500ms)
-    if @day is some(day) and not @is_at_last { show(play.tree.kites[day + 1].flown_on) }
+    if @day is some(day) and not @is_at_last { show(present.tree.kites[day + 1].flown_on) }
     if @is_at_last { break }
   }
 

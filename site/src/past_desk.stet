@@ -4,13 +4,13 @@ import ./desk { Heading }
 import ./kite_art { KiteIcon }
 import ./look
 import ./past { Day }
-import ./play
+import ./present
 import ./replay { Wind }
 import ./scene { PictureButton }
 import ./wording
 
 pub view PastDesk() {
-  past = look.past else return
+  past = present.past else return
   number = look.day else return
   kite = look.tree.kites[number]
 
@@ -59,7 +59,7 @@ view Controls(number: Size, last: Size) {
       id="days"
       type="range"
       aria-label="Day"
-      aria-valuetext="{play.day_name(look.tree.today, :long)}, {look.tree.kites[number].word}"
+      aria-valuetext="{present.day_name(look.tree.today, :long)}, {look.tree.kites[number].word}"
       min="0"
       max={last}
       value={number}
@@ -100,7 +100,7 @@ view Winds(day: Day) {
 
 view WindRow(wind: Wind) {
   <li>
-    <small>{play.day_name(wind.night, :long)}</small>
+    <small>{present.day_name(wind.night, :long)}</small>
     <p>{wording.wind_that_blew(look.tree, wind)}</p>
   </li>
 }

@@ -3,7 +3,9 @@ import browser
 import icons { Icon }
 import ./almanac
 import ./chain
+import ./chosen
 import ./dictionary
+import ./draft
 import ./geometry { Point, slack_path }
 import ./gust { Gust }
 import ./kite_art { Glow, KiteArt, Ribbon, dye_on }
@@ -12,29 +14,29 @@ import ./layout
 import ./look
 import ./outlook { Night, Outlook }
 import ./picture { HungKite, Picture, Thread }
-import ./play
+import ./present
 import ./scenery { Scenery }
 import ./wording
 
 // While its picture is taken, the tree is drawn as if there were no draft.
 live is_posing = save_picture.running
-live drawn = Picture(look.tree, if @is_posing { none } else { some(play.word) })
-live week = if @is_posing { Outlook(play.tree) } else { play.week }
+live drawn = Picture(look.tree, if @is_posing { none } else { some(draft.word) })
+live week = if @is_posing { Outlook(present.tree) } else { draft.week }
 
 // Dusk would hide a past day's season.
-live is_dusk = play.tree.todays_kite() is not none and not look.is_on
+live is_dusk = present.tree.todays_kite() is not none and not look.is_on
 
 // What will have gone by the end of the night that's chosen in the forecast.
-live nights_shown: List<Night> = if look.is_on { [] } else { @week.nights[..=play.night_shown] }
+live nights_shown: List<Night> = if look.is_on { [] } else { @week.nights[..=chosen.night] }
 live winds_shown = @nights_shown.filter_map(night => night.wind)
 live doomed = @nights_shown.flat_map(night => night.kites_lost)
 
 // The chosen kite's own knots, and those of its chain.
 live lit_knots = @drawn.threads.map(thread => thread.knot).filter(knot => {
-  is_holding(knot) or (play.chosen_kite is some(kite) and chain.leaving(kite, knot) is not none)
+  is_holding(knot) or (chosen.kite is some(kite) and chain.leaving(kite, knot) is not none)
 })
 
-fn is_holding(knot: Knot) -> Bool { play.chosen_chain.any(link => link.knot == knot) }
+fn is_holding(knot: Knot) -> Bool { chosen.links.any(link => link.knot == knot) }
 
 action save_picture() {
   skip if running
@@ -42,7 +44,7 @@ action save_picture() {
   claim never uses Storage.set
 
   // A gust still draws the kites that it took.
-  play.end_gust()
+  gust.end()
   await next_draw()
   scene = document.get_element_by_id("scene") else return
   Files.download(File([scene.outer_html], "kites-{wording.date_of(look.tree.today)}.svg"))
@@ -82,7 +84,7 @@ pub view Scene() {
         <circle cx={thread.to.x} cy={thread.to.y} r={3.4 * @drawn.scale}/>
       }
     </g>
-    if play.is_gusting { <LastNight key={play.tree.today}/> }
+    if gust.is_on { <LastNight key={present.tree.today}/> }
   </svg>
 }
 
@@ -95,7 +97,7 @@ view ThreadLine(thread: Thread) {
     class.draft={thread.is_draft}
     class.holding={is_holding(thread.knot)}
     class.lit={@lit_knots.has(thread.knot)}
-    class.dimmed={play.chosen_kite is not none and not @lit_knots.has(thread.knot)}
+    class.dimmed={chosen.kite is not none and not @lit_knots.has(thread.knot)}
     class.fraying={@winds_shown.any(letter => thread.knot.pair.has(letter))}
     d={slack_path(thread.from, thread.to)}
     stroke={if @is_dusk { @dye.light } else { @dye.dark }}
@@ -110,14 +112,14 @@ view KiteButton(hung: HungKite) {
   <g
     class="kite"
     class.doomed={@doomed.has(hung.number)}
-    class.dimmed={play.chosen_kite is not none and not @is_lit}
+    class.dimmed={chosen.kite is not none and not @is_lit}
     role="button"
     tabindex="0"
     aria-label={hung.kite.word}
-    aria-pressed={play.chosen_kite == hung.number}
-    on.click={play.toggle_kite(hung.number)}
-    on.keydown.enter={play.toggle_kite(hung.number)}
-    on.keydown.space.prevent={play.toggle_kite(hung.number)}
+    aria-pressed={chosen.kite == hung.number}
+    on.click={chosen.toggle_kite(hung.number)}
+    on.keydown.enter={chosen.toggle_kite(hung.number)}
+    on.keydown.space.prevent={chosen.toggle_kite(hung.number)}
   >
     <KiteInPlace hung={hung}/>
   </g>
@@ -156,7 +158,7 @@ view Flyer(kite: Point) {
 }
 
 view LastNight() {
-  if play.tree.blown.last() is some(night) { <Gust letter={almanac.wind_on(night)}/> }
+  if present.tree.blown.last() is some(night) { <Gust letter={almanac.wind_on(night)}/> }
   for hung in @drawn.kites if not hung.kite.is_up() {
     <g
       class="leaving"
