@@ -78,7 +78,7 @@ pub view Album(on.close) {
     if present.mode == :own {
       <div class="backups">
         <p>"Your tree is kept only in this browser."</p>
-        <SaveButton tree={keepsake.last_visited}/>
+        <SaveButton/>
         <RestoreButton/>
       </div>
     }

@@ -4,6 +4,7 @@ import uploads
 import widgets/dialog
 import widgets/toasts
 import ./backup { Counts, Obstacle }
+import ./calendar
 import ./gust
 import ./keepsake
 import ./look
@@ -11,12 +12,14 @@ import ./present
 import ./restoring
 import ./tree { Kite, Tree }
 import ./wording
+import ./working_copy { Loss }
 
-fn save_backup(tree: Tree) {
+fn save_backup(loss: read Loss?) {
   claim never uses Storage.set
 
-  name = "kite-a-day-{wording.date_of(keepsake.current.today)}.json"
-  Files.download(Files.from_bytes(name, "application/json", backup.write(tree)))
+  name = "kite-a-day-{wording.date_of(calendar.today)}.json"
+  text = if loss is some(lost) { backup.write(lost.tree) } else { keepsake.backup_text() }
+  Files.download(Files.from_bytes(name, "application/json", text))
 }
 
 action restore_backup(file: File) {
@@ -80,6 +83,7 @@ pub view RestoreButton() {
   </uploads.FileButton>
 }
 
-pub view SaveButton(tree: Tree) {
-  <button on.click={save_backup(tree)}><Icon name={icons.download}/>"Save a backup"</button>
+// It saves the visitor's tree, or else the one that had the kites of a `loss`.
+pub view SaveButton(loss: read Loss? = none) {
+  <button on.click={save_backup(loss)}><Icon name={icons.download}/>"Save a backup"</button>
 }

@@ -16,7 +16,7 @@ live date = wording.date_of(look.tree.today)
 
 live title = match present.mode {
   :own => locale.date(@date, :full)
-  :practice => "{locale.date(@date, :weekday)}, practice day {look.tree.blown.size + 1}"
+  :practice => "{locale.date(@date, :weekday)}, practice {practice.day_name(look.tree.today)}"
 }
 
 pub view Desk() {
@@ -62,7 +62,7 @@ view Tally() {
     if @kites == 0 {
       "Nothing hangs here but the ribbons on the branches."
     } else {
-      "{@kites.with_noun("kite", "kites")}, held by {look.tree.knots.size.with_noun("knot", "knots")}"
+      "{wording.kites(@kites)}, held by {wording.knots(look.tree.knots.size)}"
     }
   </p>
 }

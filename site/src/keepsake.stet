@@ -1,6 +1,7 @@
 // The visitor's own tree, as this tab has it: how it grows, and when it's read and saved.
 import json
 import storage
+import ./backup
 import ./calendar
 import ./earlier_release
 import ./order { visited_in_order }
@@ -18,25 +19,25 @@ var working = WorkingCopy(Save(store.read_text(), earlier_release.found), calend
 live other_tabs = storage.watch(store.tree_key, on.outside_change: catch_up())
 
 // A page that's left open shows each new day, but doesn't visit it, since nobody may be there. So
-// this has the date of the last visit, and is what a save or a backup holds.
-pub live last_visited = @working.tree
+// this stays on the day of the last visit. It only leaves this file as a save or a backup.
+live at_last_visit = @working.tree
 
-live is_day_visited = @last_visited.today == calendar.today
+live is_day_visited = @at_last_visit.today == calendar.today
 
-// The tree on show, which is as a visit would find it.
-pub live current = if @is_day_visited {
-  @last_visited
+// Today's tree, which is as a visit would find it.
+pub live tree = if @is_day_visited {
+  @at_last_visit
 } else {
-  visited_in_order(@last_visited, calendar.today)
+  visited_in_order(@at_last_visit, calendar.today)
 }
 
-pub live does_wind_need_visit = not @is_day_visited and not @current.blown.has(calendar.today)
+pub live does_wind_need_visit = not @is_day_visited and not @tree.blown.has(calendar.today)
 
 // How many winds this tab's tree has met, whether or not they could be saved.
-pub live winds_blown = @last_visited.blown.size
+pub live winds_blown = @at_last_visit.blown.size
 
 // Whether the tree on show has met a wind that hasn't yet blown for good.
-pub live is_wind_due = @last_visited.is_wind_due(calendar.today) and not @working.is_new()
+pub live is_wind_due = @at_last_visit.is_wind_due(calendar.today) and not @working.is_new()
 
 pub live has_save_failed = @working.has_failed
 pub live unsaved = @working.unsaved()
@@ -56,6 +57,8 @@ pub fn read_save() {
 
   if restore_signal.take_agreed() is some(agreed) { @working.excuse(agreed) }
 }
+
+pub fn backup_text() -> Text { backup.write(@at_last_visit) }
 
 pub fn take_restored(restored: Tree) { @working = @working.after_restore(restored) }
 

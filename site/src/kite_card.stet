@@ -27,7 +27,7 @@ pub view KiteCard(number: Size) {
       }
       " branch"
     </p>
-    <p class="details">"It has {@own_knots.size.with_noun("knot", "knots")}. {fate(number)}"</p>
+    <p class="details">"It has {wording.knots(@own_knots.size)}. {fate(number)}"</p>
     <button class="ghost icon" aria-label="Close" on.click={chosen.set_kite(none)}>
       <Icon name={icons.x}/>
     </button>

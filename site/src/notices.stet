@@ -45,7 +45,7 @@ view Unsaved() {
 
   <div class="alert danger unsaved" role="alert">
     <p>{wording.not_saved(@words)}</p>
-    <SaveButton tree={keepsake.last_visited}/>
+    <SaveButton/>
     <AllWords words={@words}/>
   </div>
 }
@@ -55,7 +55,7 @@ view GivenUp(loss: Loss, on.dismiss) {
 
   <div class="alert danger loss" role="alert">
     <p>{wording.given_up(@words)}</p>
-    <SaveButton tree={loss.tree}/>
+    <SaveButton loss={loss}/>
     <button on.click={on.dismiss()}>"Dismiss"</button>
     <AllWords words={@words}/>
   </div>

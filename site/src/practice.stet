@@ -12,7 +12,10 @@ const last_day = 2_567_654
 
 live store = storage.slot("practice", Tree(first_day))
 
-pub live current = @store.value
+pub live tree = @store.value
+
+// Every practice night has its wind, so those count the days since the tree was planted.
+pub fn day_name(day: Int) -> Text { "day {@tree.blown.count(night => night < day) + 1}" }
 
 // The first practice tree has been growing for a while, so that there's something to save.
 pub fn plant_if_new() {
@@ -30,13 +33,13 @@ pub fn pass_night() { save((edit saved) => saved.visit(saved.today + 1)) }
 pub fn play_days(days: Int) { save((edit saved) => outlook.play_days(edit saved, days)) }
 
 // The calendar goes on, so that each fresh start has new racks.
-pub fn start_over() { @store.set(Tree(@current.today + 1)) }
+pub fn start_over() { @store.set(Tree(@tree.today + 1)) }
 
 fn save<E>(change: pure fn(edit Tree) fails E) {
   if not @store.has_failed { return @store.change(change) }
 
   // After a failure, the slot would never again change a tree that another tab has saved.
-  var changed = copy @current
+  var changed = copy @tree
   change(edit changed)
   @store.set(changed)
 }

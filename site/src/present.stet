@@ -16,7 +16,7 @@ pub table Mode | label: Str {
 }
 
 pub var mode = Mode.own
-pub live tree = if @mode == :own { keepsake.current } else { practice.current }
+pub live tree = if @mode == :own { keepsake.tree } else { practice.tree }
 
 // When this changes, here or in another tab, there's a new word to think of.
 pub live turn = (@mode, @tree.today, @tree.kites.size)
@@ -34,6 +34,6 @@ pub fn switch_to(mode: Mode) {
 pub fn day_name(day: Int, style: DateStyle) -> Text {
   match @mode {
     :own => locale.date(wording.date_of(day), style)
-    :practice => "day {@tree.blown.count(night => night < day) + 1}"
+    :practice => practice.day_name(day)
   }
 }

@@ -15,7 +15,7 @@ import ./tree { Kite, Tree }
 pub fn restore(brought: Tree, agreed: [Kite]) fails Obstacle {
   // The tree on show may have a kite that couldn't be saved, so it's judged as well as the save.
   keepsake.read_save()
-  backup.check(brought, keepsake.current, agreed)
+  backup.check(brought, keepsake.tree, agreed)
   today = calendar.read_clock()
   keepsake.take_restored(write_backup(brought, today, agreed))
   calendar.move_to(today)

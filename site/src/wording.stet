@@ -13,6 +13,10 @@ pub const most_names = 4
 
 pub fn date_of(day: Int) -> Date { Date.from_day_number(day) }
 
+pub fn kites(count: Int) -> Text { count.with_noun("kite", "kites") }
+
+pub fn knots(count: Int) -> Text { count.with_noun("knot", "knots") }
+
 // Lists a few words, and counts the rest.
 pub fn few(words: [Text]) -> Text {
   if words.size <= most_names { return locale.list(words) }
@@ -43,7 +47,7 @@ fn pairs_by_hold(caught: [Knot]) -> Map<Hold, List<Text>> {
 
 pub fn catches(grown: Tree, caught: [Knot]) -> Text {
   holds = pairs_by_hold(caught).map((hold, shared) => "{grown.word_on(hold)} ({shared.join(", ")})")
-  "Ties {caught.size.with_noun("knot", "knots")}, on {few(holds)}."
+  "Ties {knots(caught.size)}, on {few(holds)}."
 }
 
 // What a kite caught on, where `then` is the tree on its day.
@@ -54,12 +58,7 @@ pub fn caught_on(then: Tree, kite: Size) -> Text {
 }
 
 pub fn wind_that_blew(grown: Tree, wind: Wind) -> Text {
-  frayed: Text = if wind.knots_frayed == 0 {
-    "no knot"
-  } else {
-    wind.knots_frayed.with_noun("knot", "knots")
-  }
-
+  frayed: Text = if wind.knots_frayed == 0 { "no knot" } else { knots(wind.knots_frayed) }
   lost = wind.kites_lost.map(kite => grown.kites[kite].word)
   toll: Text = if lost.is_empty() { "no kite" } else { locale.list(lost) }
   "The {Char(almanac.wind_on(wind.night))} wind frayed {frayed}, and took {toll}."
@@ -99,13 +98,10 @@ pub fn night_ahead(grown: Tree, week: Outlook, ahead: Size, draft: Str) -> Text 
     return "The wind {time} finds no {Char(letter)} in any knot."
   }
 
-  frays =
-    "The wind {time} frays {night.knots_frayed.with_noun("knot", "knots")} with {Char(letter)}"
+  frays = "The wind {time} frays {knots(night.knots_frayed)} with {Char(letter)}"
   lost: List<Text> = night.kites_lost.map(kite => grown.kites.get(kite)?.word else draft)
   if lost.is_empty() { "{frays}, but takes no kite." } else { "{frays}, and takes {few(lost)}." }
 }
-
-pub fn kites(count: Int) -> Text { count.with_noun("kite", "kites") }
 
 pub fn both_counts(counts: Counts) -> Text {
   "The backup has {kites(counts.in_backup)}, and this album has {counts.in_album.with_commas()}."

@@ -81,13 +81,15 @@ pub fn WorkingCopy.read(edit self, newest: Save) {
   claim @tree.today == old @tree.today or (@save.tree is some(saved) and @tree.today == saved.today)
 
   is_gone = newest.text is none and @save.text is not none
-  kept: Tree? = match newest.tree {
-    some(saved) if not newest.is_damaged and not is_gone => @going_on_from(saved)
-    else => @tree
+  (tree, has_failed) = match newest.tree {
+    some(saved) if not newest.is_damaged and not is_gone => if @going_on_from(saved) is some(own) {
+      (own, @has_failed)
+    } else {
+      (saved, false)
+    }
+    else => (@tree, @has_failed)
   }
 
-  has_failed = @has_failed and kept is not none
-  tree = kept else newest.tree else Tree(@tree.today)
   losses = without(@losses + [Loss { kites: @tree.kites, tree: @tree }], tree.kites)
   self = WorkingCopy { tree, save: newest, has_failed, losses }
 }
