@@ -23,6 +23,7 @@ pub fn knots_tied(number: Size, word: Str, kites: [Kite], up: [Size]) -> List<Kn
   }
 
   for at, older in up {
+    // The knots so far are on other kites, so none of this one's is there already.
     invariant every knot in caught {
       if knot.hold is :kite(other) { up[..at].has(other) }
     }
